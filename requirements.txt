@@ -1,0 +1,1 @@
+# files: legacy/monthly_benefits.py

@@ -1,0 +1,43 @@
+// The made-up cases: who is awarded which benefit, and when.
+import json { Json }
+import time { Date }
+
+pub type Benefit = sickness | parental | unemployment | work_assessment | disability
+
+pub type Kroner = Int where it >= 0
+pub type Degree = Int where 1 <= it <= 100
+
+// Python has no year 0.
+pub type AwardDate = Date where it.year >= 1, "can't be in the year 0"
+
+// Both `from` and `to` are paid.
+pub data Award {
+  benefit: Benefit,
+  from: AwardDate,
+  to: AwardDate,
+  yearly_income: Kroner,
+  degree: Degree = 100,
+} where from <= to, "an award can't end before it begins"
+
+pub fn Award.day_count(self) -> Int { @to.day_number() - @from.day_number() + 1 }
+
+pub type Awards = List<Award> where not it.is_empty(), "a case needs at least one award"
+
+pub data Case { name: Text, awards: Awards }
+  where not repeats_a_benefit(awards), "two awards of the same benefit share a day"
+
+// A comparison of nothing would pass, so an empty list is refused.
+pub data CaseFile { cases: List<Case> } where not cases.is_empty(), "there are no cases"
+
+pub CaseFile is Json
+
+fn repeats_a_benefit(awards: [Award]) -> Bool {
+  in_order = awards.sorted_by(award => (Int(award.benefit), award.from))
+  for at in 1..in_order.size {
+    earlier = in_order[at - 1]
+    later = in_order[at]
+    if earlier.benefit == later.benefit and later.from <= earlier.to { return true }
+  }
+
+  false
+}

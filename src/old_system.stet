@@ -1,0 +1,57 @@
+// Calls the older Python module, legacy/monthly_benefits.py, and checks the shape of its answers.
+// old_system.py answers the port.
+import glue
+import time { YearMonth }
+import ./cases { Award, Benefit, Kroner }
+
+// Far above any real rate. An answer outside this range is refused.
+pub type DailyRate = Int where 0 <= it <= 1_000_000
+
+pub data OldPayment { month: YearMonth, benefit: Benefit, amount: Kroner }
+
+// What each benefit pays in each month in which it has a day.
+pub type MonthlyPayments = Map<(YearMonth, Benefit), Kroner>
+
+pub port OldSystem {
+  daily_rates(award: Award) readonly within forever
+    -> ok(List<DailyRate>) | failed(glue.LibraryError)
+
+  monthly_payments(awards: [Award]) readonly within forever
+    -> ok(List<OldPayment>) | failed(glue.LibraryError)
+}
+
+pub data OldSystemError { message: Text }
+
+const no_answer = "it gave no usable answer"
+
+// Returns the rate for each day of the award, in order.
+pub fn daily_rates(award: Award) -> List<DailyRate> {
+  claim if succeeds { result.size == award.day_count() }
+
+  rates = match OldSystem.daily_rates(award) {
+    :ok(answer) => answer
+    :failed(error) => fail OldSystemError { message: error.message }
+    :timed_out | :canceled | :malformed => fail OldSystemError { message: no_answer }
+  }
+
+  if rates.size != award.day_count() {
+    fail OldSystemError { message: "it didn't give one rate for each day" }
+  }
+
+  rates
+}
+
+pub fn monthly_payments(awards: [Award]) -> MonthlyPayments {
+  payments = match OldSystem.monthly_payments(awards) {
+    :ok(answer) => answer
+    :failed(error) => fail OldSystemError { message: error.message }
+    :timed_out | :canceled | :malformed => fail OldSystemError { message: no_answer }
+  }
+
+  by_month = Map.of(payments, payment => ((payment.month, payment.benefit), payment.amount))
+  if by_month.size != payments.size {
+    fail OldSystemError { message: "it paid a benefit twice in one month" }
+  }
+
+  by_month
+}

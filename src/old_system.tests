@@ -1,0 +1,38 @@
+import ./helpers { award, month }
+
+fn rates_refusal(award: Award) -> Text {
+  _ = daily_rates(award) catch e { return e.message }
+  ""
+}
+
+test "Python gives a rate for each day" {
+  expect daily_rates(award(:unemployment, "2026-09-13", "2026-09-16")) == [620, 620, 650, 650]
+  expect Benefit.all.map(benefit => daily_rates(award(benefit, "2026-03-01", "2026-03-01"))[0])
+    == [1000, 800, 620, 712, 712]
+}
+
+test "Python offsets a whole month" {
+  payments = monthly_payments([
+    award(:unemployment, "2026-03-01", "2026-03-31"),
+    award(:sickness, "2026-03-31", "2026-03-31", degree: 50),
+  ])
+
+  march = month("2026-03")
+  expect payments == Map.of_pairs([((march, :sickness), 500), ((march, :unemployment), 3720)])
+}
+
+test "an exception in Python is passed on" {
+  expect rates_refusal(award(:sickness, "2023-12-31", "2024-01-01"))
+    .contains("there are no rates for 2023-12-31")
+}
+
+test "too few rates, too many or a broken answer are refused" {
+  OldSystem.daily_rates.answer_next(each(:ok([1]), :ok([1, 1, 1]), :malformed))
+  expect daily_rates(award(:sickness, "2026-03-01", "2026-03-02")) fails OldSystemError { .. }
+}
+
+test "two payments for one month are refused" {
+  payment = OldPayment { month: month("2026-03"), benefit: :sickness, amount: 1 }
+  OldSystem.monthly_payments.answer_next(:ok([payment, payment]))
+  expect monthly_payments([]) fails OldSystemError { .. }
+}
