@@ -1,0 +1,110 @@
+// Offsets one day's benefits against each other, krone for krone.
+import ./cases { Benefit, Kroner }
+import ./old_system { DailyRate }
+
+// What a benefit would pay on a day if there were no others.
+pub data Entitlement { benefit: Benefit, rate: DailyRate, minimum: Kroner }
+
+// The minimum limits offsets. It doesn't top up a rate that's already below it.
+pub fn Entitlement.protected(self) -> DailyRate {
+  claim result == if @rate < @minimum { @rate } else { @minimum }
+
+  min(@rate, @minimum)
+}
+
+// `source` and `target` are positions in the day's entitlements.
+pub data Offset { source: Size, target: Size, amount: DailyRate }
+
+// One day's payments. `paid` has an amount for each of the entitlements, in order of precedence.
+pub type Settlement {
+  pub readonly entitlements: List<Entitlement>,
+  pub readonly paid: List<DailyRate>,
+  pub readonly offsets: List<Offset>,
+}
+  claim @paid.size == @entitlements.size
+
+  // A benefit is only reduced by one that comes before it, and each krone that it loses is listed.
+  claim every offset in @offsets { offset.source < offset.target < @paid.size }
+  claim every at in 0..@paid.size {
+    @paid[at] == @entitlements[at].rate - taken_from(@offsets, at)
+  }
+
+  // No offset takes a payment below its protected minimum.
+  claim every at in 0..@paid.size {
+    @paid[at] >= @entitlements[at].minimum or @paid[at] == @entitlements[at].rate
+  }
+
+  // The same income is never deducted twice, and nor is any that's protected or isn't paid.
+  claim every at in 0..@paid.size {
+    charged_to(@offsets, at) <= @paid[at] - @entitlements[at].protected()
+  }
+
+spec fn taken_from(offsets: [Offset], target: Int) -> Int {
+  offsets.sum(offset => if offset.target == target { offset.amount } else { 0 })
+}
+
+spec fn charged_to(offsets: [Offset], source: Int) -> Int {
+  offsets.sum(offset => if offset.source == source { offset.amount } else { 0 })
+}
+
+// The entitlements have to be in order of precedence.
+pub fn settle(entitlements: [Entitlement]) -> Settlement {
+  claim result.entitlements == entitlements
+
+  // No offset is missed: a payment only stays above its minimum if all earlier income is used up.
+  claim every target in 0..entitlements.size {
+    every source in 0..target {
+      result.paid[target] == entitlements[target].protected()
+        or charged_to(result.offsets, source)
+          == result.paid[source] - entitlements[source].protected()
+    }
+  }
+
+  var paid = List<DailyRate>(), offsets = List<Offset>()
+  var unused_income = List<DailyRate>()
+  for target, entitlement in entitlements {
+    invariant paid.size == target and unused_income.size == target
+    invariant every offset in offsets { offset.source < offset.target < target }
+    invariant every at in 0..target {
+      paid[at] == entitlements[at].rate - taken_from(offsets, at)
+        and unused_income[at] == paid[at] - entitlements[at].protected() - charged_to(offsets, at)
+    }
+
+    invariant every later in 0..target {
+      every earlier in 0..later {
+        paid[later] == entitlements[later].protected() or unused_income[earlier] == 0
+      }
+    }
+
+    var unprotected: DailyRate = entitlement.rate - entitlement.protected()
+    for source in 0..target {
+      invariant unused_income.size == target
+      invariant every offset in offsets { offset.source < offset.target <= target }
+      invariant unprotected
+        == entitlement.rate - entitlement.protected() - taken_from(offsets, target)
+      invariant every at in 0..target {
+        paid[at] == entitlements[at].rate - taken_from(offsets, at)
+          and unused_income[at] == paid[at] - entitlements[at].protected() - charged_to(offsets, at)
+      }
+
+      invariant every later in 0..target {
+        every earlier in 0..later {
+          paid[later] == entitlements[later].protected() or unused_income[earlier] == 0
+        }
+      }
+
+      invariant unprotected == 0 or every earlier in 0..source { unused_income[earlier] == 0 }
+
+      amount = min(unused_income[source], unprotected)
+      if amount == 0 { continue }
+      unused_income[source] -= amount
+      unprotected -= amount
+      offsets.push(Offset { source, target, amount })
+    }
+
+    paid.push(entitlement.protected() + unprotected)
+    unused_income.push(unprotected)
+  }
+
+  Settlement { entitlements, paid, offsets }
+}
