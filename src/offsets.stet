@@ -47,9 +47,21 @@ spec fn charged_to(offsets: [Offset], source: Int) -> Int {
   offsets.sum(offset => if offset.source == source { offset.amount } else { 0 })
 }
 
+// The income that's left to deduct once these benefits have been settled.
+spec fn leftover(entitlements: [Entitlement]) -> Int {
+  last = entitlements.last() else return 0
+  (leftover(entitlements[..entitlements.size - 1]) - (last.rate - last.protected())).abs()
+}
+
+// Each krone of offset cancels two: one of income, and one of the benefit that it reduces.
+spec fn twice_the_total(entitlements: [Entitlement]) -> Int {
+  entitlements.sum(one => one.rate + one.protected()) + leftover(entitlements)
+}
+
 // The entitlements have to be in order of precedence.
 pub fn settle(entitlements: [Entitlement]) -> Settlement {
   claim result.entitlements == entitlements
+  claim 2 * result.paid.sum() == twice_the_total(entitlements)
 
   // No offset is missed: a payment only stays above its minimum if all earlier income is used up.
   claim every target in 0..entitlements.size {
@@ -64,6 +76,8 @@ pub fn settle(entitlements: [Entitlement]) -> Settlement {
   var unused_income = List<DailyRate>()
   for target, entitlement in entitlements {
     invariant paid.size == target and unused_income.size == target
+    invariant unused_income.sum() == leftover(entitlements[..target])
+    invariant 2 * paid.sum() == twice_the_total(entitlements[..target])
     invariant every offset in offsets { offset.source < offset.target < target }
     invariant every at in 0..target {
       paid[at] == entitlements[at].rate - taken_from(offsets, at)
@@ -79,6 +93,9 @@ pub fn settle(entitlements: [Entitlement]) -> Settlement {
     var unprotected: DailyRate = entitlement.rate - entitlement.protected()
     for source in 0..target {
       invariant unused_income.size == target
+      invariant unused_income.sum() - unprotected
+        == leftover(entitlements[..target]) - (entitlement.rate - entitlement.protected())
+      invariant unprotected == 0 or unused_income[..source].sum() == 0
       invariant every offset in offsets { offset.source < offset.target <= target }
       invariant unprotected
         == entitlement.rate - entitlement.protected() - taken_from(offsets, target)
@@ -107,4 +124,28 @@ pub fn settle(entitlements: [Entitlement]) -> Settlement {
   }
 
   Settlement { entitlements, paid, offsets }
+}
+
+spec fn is_better_protected(before: [Entitlement], after: [Entitlement]) -> Bool {
+  before.size == after.size and every at in 0..before.size {
+    after[at].rate == before[at].rate and after[at].minimum >= before[at].minimum
+  }
+}
+
+// Adding or raising a protected minimum never leaves a person with less in total.
+pub proof fn minimums_never_lower_the_total(before: [Entitlement], after: [Entitlement]) {
+  require is_better_protected(before, after)
+  claim settle(after).paid.sum() >= settle(before).paid.sum()
+
+  protection_bounds_the_leftover(before, after)
+}
+
+proof fn protection_bounds_the_leftover(before: [Entitlement], after: [Entitlement]) {
+  require is_better_protected(before, after)
+  claim (leftover(after) - leftover(before)).abs()
+    <= after.sum(one => one.rate + one.protected()) - before.sum(one => one.rate + one.protected())
+
+  if before.size > 0 {
+    protection_bounds_the_leftover(before[..before.size - 1], after[..after.size - 1])
+  }
 }
