@@ -1,0 +1,30 @@
+// The new rules, which the team keeps in a file: the benefits' precedence and protected minimums.
+import json { Json }
+import ./calendar { Rates }
+import ./cases { Benefit, Kroner }
+import ./offsets { Entitlement }
+
+pub data Rule { benefit: Benefit, daily_minimum: Kroner }
+
+// A benefit is reduced by those that come before it.
+pub data Rules { precedence: List<Rule> }
+  where lists_each_benefit_once(precedence), "the precedence has to list each benefit exactly once"
+
+pub Rules is Json
+
+fn lists_each_benefit_once(precedence: [Rule]) -> Bool {
+  Benefit.all.all(benefit => precedence.count(rule => rule.benefit == benefit) == 1)
+}
+
+// Returns the benefits that are awarded on a day with these rates, in order of precedence.
+pub fn Rules.entitlements(self, rates: Rates) -> List<Entitlement> {
+  claim result.map(one => Rule { benefit: one.benefit, daily_minimum: one.minimum })
+    == @precedence.filter(rule => rates.get(rule.benefit) is not none)
+  claim every one in result { rates.get(one.benefit) == one.rate }
+
+  @precedence.filter_map(rule => Entitlement {
+    benefit: rule.benefit,
+    rate: try rates.get(rule.benefit),
+    minimum: rule.daily_minimum,
+  })
+}

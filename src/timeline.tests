@@ -1,0 +1,48 @@
+import time { Date }
+import ./cases { Awards }
+import ./helpers { award, month, sample_rules }
+
+fn timeline_of(awards: Awards) -> List<Segment> { segments(Calendar.of(awards), sample_rules()) }
+
+fn outline(awards: Awards) -> List<Text> {
+  timeline_of(awards).map(segment => {
+    "{Date.from_day_number(segment.from)} {Date.from_day_number(segment.to)} {segment.daily.paid}"
+  })
+}
+
+test "an overlap, a new rate and a gap each begin a segment" {
+  expect outline([
+    award(:unemployment, "2026-09-01", "2026-09-20"),
+    award(:sickness, "2026-09-10", "2026-09-20", degree: 50),
+    award(:parental, "2026-09-30", "2026-09-30"),
+  ])
+    == [
+      "2026-09-01 2026-09-09 [620]",
+      "2026-09-10 2026-09-14 [500, 120]",
+      "2026-09-15 2026-09-20 [500, 150]",
+      "2026-09-21 2026-09-29 []",
+      "2026-09-30 2026-09-30 [800]",
+    ]
+}
+
+test "a renewal at the same rate doesn't, and nor does a new month" {
+  expect outline([
+    award(:sickness, "2026-01-20", "2026-02-10"),
+    award(:sickness, "2026-02-11", "2026-03-05"),
+  ]) == ["2026-01-20 2026-03-05 [1000]"]
+}
+
+test "a segment is shared among the months that it crosses" {
+  timeline = timeline_of([
+    award(:unemployment, "2026-01-30", "2026-03-02"),
+    award(:sickness, "2026-02-28", "2026-03-01"),
+  ])
+
+  expect monthly_payments(timeline) == Map.of_pairs([
+    ((month("2026-01"), :unemployment), 2 * 620),
+    ((month("2026-02"), :unemployment), 27 * 620 + 100),
+    ((month("2026-02"), :sickness), 1000),
+    ((month("2026-03"), :unemployment), 100 + 620),
+    ((month("2026-03"), :sickness), 1000),
+  ])
+}
