@@ -1,5 +1,5 @@
 import time { Date, YearMonth }
-import ./cases { Award, Benefit, Degree }
+import ./cases { Award, Awards, Benefit, Degree }
 import ./rules { Rule, Rules }
 
 pub fn date(text: Str) -> Date { Date.parse(text) else panic("that's not a date") }
@@ -20,5 +20,44 @@ pub fn sample_rules() -> Rules {
       Rule { benefit: :disability, daily_minimum: 300 },
       Rule { benefit: :unemployment, daily_minimum: 100 },
     ],
+  }
+}
+
+// Generated awards and rules. The awards are kept close together so that they often overlap.
+type Days = Int where 0 <= it <= 45
+type Income = Int where 0 <= it <= 1_000_000
+type Minimum = Int where 0 <= it <= 1_000
+
+pub data DrawnAward { benefit: Benefit, start: Days, length: Days, income: Income, degree: Degree }
+pub data DrawnRules { ranks: [u8; 5], minimums: [Minimum; 5] }
+
+// Leaves out any award that shares a day with an earlier one of its benefit, as a case can't have
+// it.
+pub fn drawn_awards(earliest: Str, first: DrawnAward, more: [DrawnAward]) -> Awards {
+  var awards = List<Award>()
+  for drawn in [first] + more {
+    from = Date.from_day_number(date(earliest).day_number() + drawn.start)
+    to = Date.from_day_number(from.day_number() + drawn.length)
+    if awards.any(had => had.benefit == drawn.benefit and had.from <= to and from <= had.to) {
+      continue
+    }
+
+    awards.push(Award {
+      benefit: drawn.benefit,
+      from,
+      to,
+      yearly_income: drawn.income,
+      degree: drawn.degree,
+    })
+  }
+
+  awards
+}
+
+pub fn DrawnRules.rules(self) -> Rules {
+  Rules {
+    precedence: Benefit.all
+      .sorted_by(benefit => @ranks[Int(benefit)])
+      .map(benefit => Rule { benefit, daily_minimum: @minimums[Int(benefit)] }),
   }
 }

@@ -1,0 +1,67 @@
+// The intended changes, and a model that says how much of a difference each of them should cause.
+//
+// The model starts from the old shortcut as the team understands it, and makes the changes one at a
+// time. It mustn't call the old module's offsets or the new ones, since it would then explain away
+// any surprise in them.
+import arrays
+import ./calendar { Rates }
+import ./cases { Benefit, Kroner }
+import ./rules { Rules }
+
+// They're made in this order, and each one's effect is measured with the earlier ones in place.
+pub type Change = dated_offsets | new_precedence | deduct_once | protected_minimums
+
+// What one benefit should pay in one month under the shortcut, and then after each change.
+pub data Stages { shortcut: Kroner, after: [Kroner; Change.all.size] }
+
+const old_order: [Benefit; 5] = [:sickness, :parental, :unemployment, :work_assessment, :disability]
+
+// `days` are the case's days in the month.
+pub fn stages(days: [Rates], benefit: Benefit, rules: Rules) -> Stages {
+  new_order = rules.precedence.map(rule => rule.benefit)
+  Stages {
+    shortcut: by_whole_month(days, benefit),
+    after: arrays.map(Change.all, change => days.sum(day => match change {
+      :dated_offsets => less_all_earlier_rates(day, benefit, old_order)
+      :new_precedence => less_all_earlier_rates(day, benefit, new_order)
+      :deduct_once => less_unused_income(day, benefit, rules, has_minimums: false)
+      :protected_minimums => less_unused_income(day, benefit, rules, has_minimums: true)
+    })),
+  }
+}
+
+// A benefit that isn't awarded has nothing to pay or to deduct.
+fn rate_of(day: Rates, benefit: Benefit) -> Int { day.get(benefit) else 0 }
+
+fn earlier_than(benefit: Benefit, order: [Benefit]) -> [Benefit] {
+  order[..order.find(benefit) else panic("an order lists every benefit")]
+}
+
+fn by_whole_month(days: [Rates], benefit: Benefit) -> Kroner {
+  var daily_income = 0
+  for source in earlier_than(benefit, old_order) {
+    if days.first_where(day => day.get(source) is not none) is some(first_day) {
+      daily_income += rate_of(first_day, source)
+    }
+  }
+
+  rates = days.filter_map(day => day.get(benefit))
+  max(rates.sum() - daily_income * rates.size, 0)
+}
+
+fn less_all_earlier_rates(day: Rates, benefit: Benefit, order: [Benefit]) -> Kroner {
+  max(rate_of(day, benefit) - earlier_than(benefit, order).sum(source => rate_of(day, source)), 0)
+}
+
+fn less_unused_income(day: Rates, benefit: Benefit, rules: Rules, has_minimums: Bool) -> Kroner {
+  var unused_income = 0
+  for rule in rules.precedence {
+    rate = rate_of(day, rule.benefit)
+    exposed = if has_minimums { max(rate - rule.daily_minimum, 0) } else { rate }
+    offset = min(exposed, unused_income)
+    if rule.benefit == benefit { return rate - offset }
+    unused_income = (unused_income - offset) + (exposed - offset)
+  }
+
+  panic("the rules list every benefit")
+}
