@@ -1,0 +1,62 @@
+// The list of approved changes.
+import json { Json }
+import ./cases { Benefit, Kroner }
+import ./changes { Change }
+
+pub type Direction = raise | lower
+
+// Lets a change move these benefits' payments one way. `up_to` limits that for each benefit in each
+// month of a case.
+pub data Approval {
+  reference: Text,
+  change: Change,
+  may: Direction,
+  benefits: List<Benefit>,
+  up_to: Kroner?,
+}
+
+pub data ApprovalFile { approved: List<Approval> }
+
+pub ApprovalFile is Json
+
+// An amount by which a payment moves, which is negative if it falls.
+pub type Movement = Int where it > Int.min_value()
+
+// Returns how many kroner of a change's effect on a benefit this approval covers.
+pub fn Approval.covers(self, change: Change, benefit: Benefit, effect: Movement) -> Kroner {
+  claim result <= effect.abs()
+  claim if @up_to is some(limit) { result <= limit }
+  claim if result > 0 {
+    @change == change and @benefits.has(benefit) and (@may == :lower) == (effect < 0)
+  }
+
+  direction: Direction = if effect < 0 { :lower } else { :raise }
+  if @change != change or @may != direction or not @benefits.has(benefit) { return 0 }
+  if @up_to is some(limit) { min(effect.abs(), limit) } else { effect.abs() }
+}
+
+// The part of an effect that's approved, with the effect's sign.
+pub data Cover { reference: Text, amount: Movement }
+
+// Limits don't add up: only the approval that covers the most counts, and the first of equals.
+pub fn best_cover(
+  approvals: [Approval],
+  change: Change,
+  benefit: Benefit,
+  effect: Movement,
+) -> Cover? {
+  claim (result is none) == every one in approvals { one.covers(change, benefit, effect) == 0 }
+  claim if result is some(cover) {
+    (0 < cover.amount <= effect or effect <= cover.amount < 0)
+      and (every one in approvals { one.covers(change, benefit, effect) <= cover.amount.abs() })
+      and any one in approvals {
+        one.reference == cover.reference
+          and one.covers(change, benefit, effect) == cover.amount.abs()
+      }
+  }
+
+  best = try approvals.min_by(one => -one.covers(change, benefit, effect))
+  covered = best.covers(change, benefit, effect)
+  if covered == 0 { return none }
+  Cover { reference: best.reference, amount: if effect < 0 { -covered } else { covered } }
+}
