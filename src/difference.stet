@@ -1,0 +1,103 @@
+// Splits the difference in one benefit's monthly payment by cause, and decides whether it passes.
+import ./approvals { Approval, Cover, Movement, best_cover }
+import ./cases { Benefit, Kroner }
+import ./changes { Change, Stages }
+
+// What no change explains is put down to the side that strayed from the model. The two sides are
+// kept apart so that they can't cancel out.
+pub type Cause = intended(Change) | old_module | new_calculation
+
+pub data Part { cause: Cause, amount: Movement, cover: Cover? }
+
+pub fn Part.approved(self) -> Movement { @cover?.amount else 0 }
+
+pub type Difference {
+  pub readonly old_amount: Kroner,
+  pub readonly new_amount: Kroner,
+  pub readonly parts: List<Part>,
+}
+  // Every krone of the difference has a cause.
+  claim @parts.sum(part => part.amount) == @new_amount - @old_amount
+
+  // An approval never covers more than there is, nor anything but an intended change.
+  claim every part in @parts {
+    0 <= part.approved() <= part.amount or part.amount <= part.approved() <= 0
+  }
+  claim every part in @parts { part.cover is none or part.cause is :intended(_) }
+
+pub fn Difference.new(
+  benefit: Benefit,
+  old_amount: Kroner,
+  new_amount: Kroner,
+  model: Stages,
+  listed: [Approval],
+) -> Difference {
+  claim result.old_amount == old_amount and result.new_amount == new_amount
+  claim every part in result.parts {
+    if part.cause is :intended(change) {
+      part.cover == best_cover(listed, change, benefit, part.amount)
+    }
+  }
+
+  var parts: List<Part> = [
+    Part { cause: :old_module, amount: model.shortcut - old_amount, cover: none },
+  ]
+  var before = model.shortcut
+  for at, change in Change.all {
+    amount = model.after[at] - before
+    parts.push(Part {
+      cause: :intended(change),
+      amount,
+      cover: best_cover(listed, change, benefit, amount),
+    })
+
+    before = model.after[at]
+  }
+
+  parts.push(Part { cause: :new_calculation, amount: new_amount - before, cover: none })
+  Difference { old_amount, new_amount, parts }
+}
+
+pub table Verdict | label: Str {
+  same            | "same"
+  approved        | "approved"
+  review          | "review"  // The person gets more than the approved changes account for.
+  failed          | "FAILED"
+}
+
+pub fn Difference.verdict(self) -> Verdict {
+  // A reduction only passes if approved changes account for all of it, to the krone.
+  claim if result != :failed and @new_amount < @old_amount {
+    @new_amount == @old_amount + @parts.sum(part => part.approved())
+  }
+
+  // Nobody passes with less than the approved changes promise, even if their payment rose.
+  claim if result != :failed {
+    @new_amount >= @old_amount + @parts.sum(part => part.approved())
+  }
+
+  // What's fully approved passes, and nothing else passes without a flag.
+  claim (result is :same | :approved) == every part in @parts { part.approved() == part.amount }
+  claim if result == :same { @new_amount == @old_amount }
+
+  if @parts.all(part => part.amount == 0) { return :same }
+  if @parts.all(part => part.amount == part.approved()) { return :approved }
+  if @new_amount < @old_amount or @parts.any(part => part.amount < part.approved()) {
+    return :failed
+  }
+
+  :review
+}
+
+// If nobody approved lowering a benefit, it can't fall by a single krone and pass.
+pub proof fn no_reduction_passes_without_approval(
+  benefit: Benefit,
+  old_amount: Kroner,
+  new_amount: Kroner,
+  model: Stages,
+  listed: [Approval],
+) {
+  require new_amount < old_amount
+  require every one in listed { one.may == :raise or not one.benefits.has(benefit) }
+  claim Difference(benefit, old_amount, new_amount, model, listed).verdict() == :failed
+}
