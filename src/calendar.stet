@@ -41,11 +41,9 @@ pub fn Calendar.of(awards: Awards) -> Calendar {
 
 pub fn month_of(day: DayNumber) -> YearMonth { Date.from_day_number(day).year_month() }
 
-pub fn Calendar.months(self) -> List<YearMonth> { month_of(@first).through(month_of(@last)) }
-
-// The month has to be one of the calendar's.
 pub fn Calendar.days_in(self, month: YearMonth) -> [Rates] {
   from = max(month.first_day().day_number(), @first)
   to = min(month.last_day().day_number(), @last)
+  if from > to { return [] }
   @days[from - @first..to - @first + 1]
 }

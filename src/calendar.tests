@@ -14,11 +14,11 @@ test "awards in any order are laid out with their gaps and overlaps" {
 
 test "months are cut to the case, and know about leap years" {
   calendar = Calendar.of([award(:sickness, "2027-12-30", "2028-03-01")])
-  expect calendar.months() == month("2027-12").through(month("2028-03"))
-  expect calendar.months().map(one => calendar.days_in(one).size) == [2, 31, 29, 1]
+  months = month("2027-11").through(month("2028-04"))
+  expect months.map(one => calendar.days_in(one).size) == [0, 2, 31, 29, 1, 0]
 }
 
 test "the last possible day has a month" {
   calendar = Calendar.of([award(:sickness, "9999-12-31", "9999-12-31")])
-  expect calendar.months().map(one => calendar.days_in(one).size) == [1]
+  expect calendar.days_in(month_of(calendar.last)).size == 1
 }

@@ -1,0 +1,61 @@
+import ./cases { Awards }
+import ./changes { Change }
+import ./difference { Part, Verdict }
+import ./helpers { DrawnAward, DrawnRules, award, drawn_awards, month, sample_rules }
+import ./old_system { OldPayment, OldSystem }
+
+fn everything_approved() -> List<Approval> {
+  Change.all.flat_map(change => approvals.Direction.all.map(may => {
+    Approval { reference: "all", change, may, benefits: Benefit.all, up_to: none }
+  }))
+}
+
+fn outcome_of(awards: Awards) -> Outcome {
+  examine(Case { name: "Kari", awards }, sample_rules(), everything_approved())
+}
+
+fn verdicts(outcome: Outcome) -> List<Verdict> { outcome.rows.map(row => row.difference.verdict()) }
+
+test "no approval covers the old module's December exception" {
+  outcome = outcome_of([
+    award(:parental, "2026-11-01", "2027-01-31"),
+    award(:sickness, "2026-11-01", "2027-01-31", degree: 50),
+  ])
+
+  expect verdicts(outcome) == [:same, :same, :same, :failed, :same, :same]
+  expect outcome.rows[3].month == month("2026-12") and outcome.rows[3].benefit == :parental
+  expect outcome.rows[3].difference.parts.filter(part => part.amount != 0)
+    == [Part { cause: :old_module, amount: -31 * 250, cover: none }]
+  expect not passes([outcome_of([award(:parental, "2026-11-01", "2026-11-01")]), outcome])
+}
+
+test "a payment that only one side makes is compared with nothing" {
+  OldSystem.monthly_payments.answer_next(:ok([
+    OldPayment { month: month("2025-01"), benefit: :disability, amount: 1 },
+  ]))
+  expect verdicts(outcome_of([award(:parental, "2026-11-01", "2026-11-30")])) == [:failed, :review]
+}
+
+test "outside December, a list that approves everything leaves nothing over" (
+  first: DrawnAward,
+  more: List<DrawnAward>,
+  drawn: DrawnRules,
+) {
+  one = Case { name: "Kari", awards: drawn_awards("2026-08-15", first, more) }
+  outcome = examine(one, drawn.rules(), everything_approved())
+  expect verdicts(outcome).all(verdict => verdict is :same | :approved)
+  expect passes([outcome])
+}
+
+test "with an empty list, a case that loses money in any month fails" (
+  first: DrawnAward,
+  more: List<DrawnAward>,
+  drawn: DrawnRules,
+) {
+  awards = drawn_awards("2026-11-01", first, more)
+  outcome = examine(Case { name: "Kari", awards }, drawn.rules(), [])
+  new_payments = timeline.monthly_payments(outcome.segments)
+  if old_system.monthly_payments(awards).any((key, amount) => new_payments[key] < amount) {
+    expect not passes([outcome])
+  }
+}
