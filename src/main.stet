@@ -1,27 +1,32 @@
-// benefit-periods CASES --rules FILE
+// benefit-periods CASES --rules FILE --approved FILE
 //
-// Prints each case's payments as a timeline of dated segments.
+// Prints each case's payments as a timeline of dated segments, and checks how they differ from the
+// old module's.
 import cli
 import io
 import json { Json }
-import printf
 import system
-import ./calendar { Calendar }
+import ./approvals { ApprovalFile }
 import ./cases { CaseFile }
+import ./comparison { Outcome }
 import ./report
 import ./rules { Rules }
-import ./timeline
 
-// Prints a timeline of each case's payments.
+// Prints a timeline of each case's payments, and compares them with the old monthly calculation.
+// Exits with 1 if there's a reduction that the approved changes don't fully account for.
 data Options {
   cases: cli.File,
-  rules: cli.File,  // the benefits' precedence and protected minimums
+  rules: cli.File,     // the benefits' precedence and protected minimums
+  approved: cli.File,  // the list of approved changes
 }
 
-Options is cli.Cli { cases as "CASES", rules as "--rules FILE" }
+Options is cli.Cli {
+  cases as "CASES", rules as "--rules FILE", approved as "--approved FILE"
+}
 
 data Failure { exit_code: u8, message: Text }
 
+const comparison_failed: u8 = 1
 const bad_input: u8 = 2
 const could_not_finish: u8 = 3
 
@@ -35,32 +40,35 @@ fn read<T: Json + Owned>(file: cli.File) -> T {
   }
 }
 
-fn run(options: Options) {
+// Returns whether the comparison passed. Nothing is printed unless every case could be worked out.
+fn run(options: Options) -> Bool {
   case_file = read<CaseFile>(options.cases)
   new_rules = read<Rules>(options.rules)
-  var output = ""
+  approval_file = read<ApprovalFile>(options.approved)
+  var outcomes = List<Outcome>()
   for one in case_file.cases {
-    days = Calendar.of(one.awards) catch e {
+    outcome = comparison.examine(one, new_rules, approval_file.approved) catch e {
       fail Failure {
         exit_code: could_not_finish,
         message: "{one.name}: the old module failed: {e.message}",
       }
     }
 
-    output.add("== {printf.replace_control_chars(one.name)}\n\n")
-    output.add(report.timeline_table(timeline.segments(days, new_rules)) + "\n")
+    outcomes.push(outcome)
   }
 
-  io.write_stdout(output) catch e {
+  io.write_stdout(report.text(outcomes)) catch e {
     fail Failure { exit_code: could_not_finish, message: "the output is incomplete: {e}" }
   }
+
+  comparison.passes(outcomes)
 }
 
 fn main() -> u8 {
   options = cli.read<Options>("benefit-periods") catch e { return cli.report(e) }
-  run(options) catch failure {
+  has_passed = run(options) catch failure {
     return io.report(failure.exit_code, "benefit-periods: {system.unquoted_line(failure.message)}")
   }
 
-  0
+  if has_passed { 0 } else { comparison_failed }
 }

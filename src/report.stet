@@ -1,10 +1,24 @@
 // Writes the results as text.
+import printf
 import time { Date }
 import unicode
+import ./comparison { Outcome, Row }
+import ./difference { Part, Verdict }
 import ./offsets { Settlement }
 import ./timeline { Segment }
 
-pub fn timeline_table(segments: [Segment]) -> Text {
+pub fn text(outcomes: [Outcome]) -> Text {
+  var output = ""
+  for outcome in outcomes {
+    output.add("== {printf.replace_control_chars(outcome.name)}\n\n")
+    output.add(timeline_table(outcome.segments) + "\n")
+    output.add(comparison_table(outcome.rows) + "\n")
+  }
+
+  output + summary(outcomes)
+}
+
+fn timeline_table(segments: [Segment]) -> Text {
   var rows: List<List<Text>> = [
     ["From", "To", "Days", "Benefit", "Rate", "Paid", "Total", "Offsets a day"],
   ]
@@ -49,4 +63,83 @@ fn describe_offsets(daily: Settlement, target: Size) -> Text {
   }
 
   notes.join(", ")
+}
+
+fn comparison_table(compared: [Row]) -> Text {
+  var rows: List<List<Text>> = [["Month", "Benefit", "Old", "New", "Difference", "Verdict"]]
+  for row in compared {
+    old_amount = row.difference.old_amount
+    new_amount = row.difference.new_amount
+    rows.push([
+      "{row.month}",
+      row.benefit.name,
+      old_amount.with_commas(),
+      new_amount.with_commas(),
+      signed(new_amount - old_amount),
+      row.difference.verdict().label,
+    ])
+
+    for part in row.difference.parts {
+      for (amount, reason) in reasons(part) {
+        rows.push(["", "", "", "", signed(amount), "  {reason}"])
+      }
+    }
+  }
+
+  unicode.format_table(rows, [:left, :left, :right, :right, :right])
+}
+
+// A part that's only partly approved has a line for each share, and a part of 0 has none.
+fn reasons(part: Part) -> List<(Int, Text)> {
+  cause: Text = match part.cause {
+    :intended(change) => change.name
+    :old_module => "UNEXPLAINED: the old module departs from the known shortcut"
+    :new_calculation => "UNEXPLAINED: the new calculation departs from the intended changes"
+  }
+
+  var lines = List<(Int, Text)>()
+  if part.cover is some(cover) {
+    lines.push((cover.amount, "{cause}, approved by {cover.reference}"))
+  }
+
+  rest = part.amount - part.approved()
+  if rest == 0 { return lines }
+  lines.push(
+    (
+      rest,
+      match (part.cause, part.cover) {
+        (:intended(_), some(cover)) => "NOT APPROVED: {cause}, over the limit of {cover.reference}"
+        (:intended(_), none) => "NOT APPROVED: {cause}"
+        else => cause
+      },
+    )
+  )
+
+  lines
+}
+
+fn signed(amount: Int) -> Text {
+  if amount > 0 { "+{amount.with_commas()}" } else { amount.with_commas() }
+}
+
+fn summary(outcomes: [Outcome]) -> Text {
+  var output = ""
+  for outcome in outcomes {
+    for row in outcome.rows {
+      verdict = row.difference.verdict()
+      if verdict is :failed | :review {
+        output.add(
+          "{verdict.label}: {row.month} {row.benefit.name}: {printf.replace_control_chars(outcome.name)}\n"
+        )
+      }
+    }
+  }
+
+  counts = Verdict.all.map(verdict => {
+    count = outcomes.sum(outcome => outcome.rows.count(row => row.difference.verdict() == verdict))
+    "{count.with_commas()} {verdict.name}"
+  })
+
+  ending = if comparison.passes(outcomes) { "passed" } else { "FAILED" }
+  output + "The comparison {ending}. Monthly payments: {counts.join(", ")}.\n"
 }
