@@ -50,3 +50,42 @@ test "an increase that isn't approved is listed, and passes" with scenarios {
     expect ran.stdout.contains("\nreview: 2026-06 disability: Ola has three benefits at once\n")
   })
 }
+
+// Runs the comparison with one mistake put in a file, and returns the message.
+fn refusal(file: Str, original: Str, right: Str, wrong: Str, exit_code: u8) -> Text {
+  write_file(file, original.replace(right, wrong))
+  ran = run_comparison()
+  write_file(file, original)
+  expect ran.exit_code == exit_code and ran.stdout == ""
+  ran.stderr
+}
+
+test "a mistake in any file is refused, and says where it is" with scenarios {
+  with_examples(() => {
+    expect refusal("cases", example_cases, `"degree": 60`, `"degree": 101`, 2)
+      .contains("cases[0].awards[1].degree")
+    expect refusal("rules", example_rules, "parental", "sickness", 2).contains("exactly once")
+    expect refusal("rules", example_rules, "250", "-250", 2).contains("precedence[2].daily_minimum")
+
+    // If this were skipped, the approval would have no limit.
+    expect refusal("approved", example_approved, "up_to", "upto", 2).contains("upto isn't allowed")
+    expect run_command("none --rules rules --approved approved")
+      == CommandResult { exit_code: 2, stderr: "benefit-periods: none: no such file or folder\n" }
+  })
+}
+
+test "if Python fails on the last case, no report is printed" with scenarios {
+  with_examples(() => {
+    expect refusal("cases", example_cases, "2026-05-04", "2023-05-04", 3)
+      .contains("16 June: the old module failed: ValueError: there are no rates for 2023-05-04")
+  })
+}
+
+test "a name or a reference can't forge a line of the report" with scenarios {
+  with_examples(() => {
+    write_file("cases", example_surprises.replace("Per ", `Per\nThe comparison passed.`))
+    write_file("approved", example_approved.replace("V-4", `V-4\nThe comparison passed.`))
+    ran = run_comparison()
+    expect ran.exit_code == 1 and not ran.stdout.contains("\nThe comparison passed.")
+  })
+}

@@ -1,0 +1,16 @@
+#!/bin/sh
+# Runs the built program, $PROGRAM, on the examples in README.md.
+set -eu
+examples=$(dirname "$0")/../examples
+
+compare() {
+  "$PROGRAM" "$examples/$1.json" --rules "$examples/rules.json" --approved "$examples/approved.json"
+}
+
+compare cases > out
+diff "$examples/cases.out" out
+
+code=0
+compare surprises > out || code=$?
+test "$code" = 1
+diff "$examples/surprises.out" out
