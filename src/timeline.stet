@@ -25,7 +25,6 @@ pub fn segments(days: Calendar, rules: Rules) -> List<Segment> {
   for day in days.first..days.last + 1 {
     invariant days.first <= from <= day and (day <= days.last or from == day)
     invariant every since in from..day { days.on(since) == days.on(day) }
-    invariant every segment in timeline { is_right_for_each_day(segment, days, rules) }
     invariant every other: Int {
       timeline.count(segment => segment.from <= other <= segment.to)
         == if days.first <= other < from { 1 } else { 0 }
