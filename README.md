@@ -2,3 +2,102 @@
 
 Replaces a monthly shortcut for offsetting one benefit against another with a dated calculation, and
 separates intended changes from unexplained ones. All of its rules, rates and people are invented.
+
+The older Python module, legacy/monthly_benefits.py, supplies the daily rates and the old payments.
+The command calls it in a sandbox, prints each case's new payments as a timeline, and checks each
+benefit's difference in each month against a list of approved changes.
+
+## Running it
+
+Building needs Python 3.11 or later and a C compiler.
+
+    stet build
+    tmp/main examples/cases.json --rules examples/rules.json --approved examples/approved.json
+    tmp/main examples/surprises.json --rules examples/rules.json --approved examples/approved.json
+
+The first comparison passes, and the second fails. Their reports are in examples/, and this is from
+the second:
+
+    == Sofie meets the old module's December exception
+
+    From        To          Days  Benefit   Rate  Paid   Total  Offsets a day
+    2026-12-01  2026-12-06     6  parental   800   800   4,800
+    2026-12-07  2026-12-31    25  sickness   500   500  12,500
+                                  parental   800   300   7,500  500 for sickness
+
+    Month    Benefit      Old     New  Difference  Verdict
+    2026-12  sickness  12,500  12,500           0  same
+    2026-12  parental  17,050  12,300      -4,750  FAILED
+                                           -7,750    UNEXPLAINED: the old module departs from the known shortcut
+                                           +3,000    dated_offsets, approved by V-1
+
+It exits with 0 if the comparison passes, 1 if it fails, 2 for a mistake in the options or the files,
+and 3 if the Python module fails or the report can't be written.
+
+## The three files
+
+Amounts are whole kroner, and every calendar day is paid. The benefits are `sickness`, `parental`,
+`unemployment`, `work_assessment` and `disability`. An unknown field is an error.
+
+- **Cases** have a `name` and `awards`. An award has a `benefit`, the days `from` and `to` (both
+  paid), a `yearly_income`, and a `degree` in percent, which is 100 if it's left out. Two awards of
+  one benefit can't share a day. The old module's rates begin in 2024, and its latest never expire.
+- **Rules** list each benefit once, in order of `precedence`, with its `daily_minimum`.
+- **Approvals** have a `reference`, a `change`, the `benefits` that it applies to, and whether it
+  `may` `raise` or `lower` them. `up_to` limits that for each benefit in each month of a case, and
+  without it there's no limit. Limits don't add up: the approval that covers the most counts.
+
+## What changes
+
+In the old shortcut, a benefit that has any day in a month counts as income for all of it, at its
+first rate there, and is deducted krone for krone from every benefit after it. Four changes replace
+that:
+
+| Change | What it does |
+|-|-|
+| `dated_offsets` | A benefit only reduces another on the days that they share, at those days' rates. |
+| `new_precedence` | The order comes from the rules file. The old one is that of the list of benefits above. |
+| `deduct_once` | Only what a benefit really pays is income, and each krone of it is deducted once at most. |
+| `protected_minimums` | A day's payment up to its minimum is never reduced, and isn't counted as income. A lower rate isn't topped up. |
+
+A separate model (src/changes.stet) makes these changes one at a time, in that order, to find what
+each is worth. So a change's approval has to cover its whole effect, even if a later change gives
+some back. Wherever Python or the new calculation departs from the model, the difference is
+*unexplained*, and no approval covers it. To show this, the old module halves its offsets in
+December, which the model knows nothing about.
+
+| Verdict | When |
+|-|-|
+| same | Nothing moved the payment. |
+| approved | Approved changes account for all of the difference. |
+| review | The payment didn't fall, and all that's unaccounted for is in the person's favor. It's listed, and passes. |
+| FAILED | The payment fell and isn't fully accounted for, or it has an unaccounted reduction that an increase hides. |
+
+## What's proved
+
+These hold for any rates that Python gives, and any rules file:
+
+- Each day of a case is in exactly one segment, which has that day's benefits, rates and minimums.
+- The same income is never deducted twice: on any day, the offsets that are charged to a benefit
+  come to no more than it pays above its minimum.
+- No offset takes a day's payment below its protected minimum.
+- A benefit is only reduced by an earlier one that's awarded on the same day. It's reduced until it
+  reaches its minimum, or the earlier income is used up.
+- Raising a minimum never lowers a day's total.
+- Every monthly payment on either side is compared, and the parts of its difference add up to it.
+- A reduction only passes if its approved parts equal it to the krone, and no payment passes with
+  less than its approved parts promise. An approval only covers its own change, direction and
+  benefits, up to its limit. If none allows lowering a benefit, any fall in it fails.
+
+## What's only tested
+
+- The Python module, and putting its rates on the right days. The range and the number of its rates
+  are checked on every call.
+- Adding segments up into months, and the model that says what each change is worth. Every run
+  checks these against each other and against Python, and reports a disagreement as unexplained.
+- That an approval does cover all that it should, and that each comparison is given the right
+  benefit and list.
+- Reading the files, printing the report and the exit code.
+
+The scripts in test/ run the built program. slow/longest_case.sh, with `PROGRAM=tmp/main`, runs five
+benefits from 2024 to 9999, which takes about a minute and 550 MB.
