@@ -3,7 +3,6 @@
 // The model starts from the old shortcut as the team understands it, and makes the changes one at a
 // time. It mustn't call the old module's offsets or the new ones, since it would then explain away
 // any surprise in them.
-import arrays
 import ./calendar { Rates }
 import ./cases { Benefit, Kroner }
 import ./rules { Rules }
@@ -19,15 +18,17 @@ const old_order: [Benefit; 5] = [:sickness, :parental, :unemployment, :work_asse
 // `days` are the case's days in the month.
 pub fn stages(days: [Rates], benefit: Benefit, rules: Rules) -> Stages {
   new_order = rules.precedence.map(rule => rule.benefit)
-  Stages {
-    shortcut: by_whole_month(days, benefit),
-    after: arrays.map(Change.all, change => days.sum(day => match change {
+  var after: [Kroner; Change.all.size] = [0; Change.all.size]
+  for at, change in Change.all {
+    after[at] = days.sum(day => match change {
       :dated_offsets => less_all_earlier_rates(day, benefit, old_order)
       :new_precedence => less_all_earlier_rates(day, benefit, new_order)
       :deduct_once => less_unused_income(day, benefit, rules, has_minimums: false)
       :protected_minimums => less_unused_income(day, benefit, rules, has_minimums: true)
-    })),
+    })
   }
+
+  Stages { shortcut: by_whole_month(days, benefit), after }
 }
 
 // A benefit that isn't awarded has nothing to pay or to deduct.

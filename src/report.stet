@@ -104,17 +104,13 @@ fn reasons(part: Part) -> List<(Int, Text)> {
 
   rest = part.amount - part.approved()
   if rest == 0 { return lines }
-  lines.push(
-    (
-      rest,
-      match (part.cause, part.cover) {
-        (:intended(_), some(cover)) => "NOT APPROVED: {cause}, over the limit of {cover.reference}"
-        (:intended(_), none) => "NOT APPROVED: {cause}"
-        else => cause
-      },
-    )
-  )
+  reason = match (part.cause, part.cover) {
+    (:intended(_), some(cover)) => "NOT APPROVED: {cause}, over the limit of {cover.reference}"
+    (:intended(_), none) => "NOT APPROVED: {cause}"
+    else => cause
+  }
 
+  lines.push((rest, reason))
   lines
 }
 
