@@ -30,6 +30,11 @@ pub fn Approval.covers(self, change: Change, benefit: Benefit, effect: Movement)
     @change == change and @benefits.has(benefit) and (@may == :lower) == (effect < 0)
   }
 
+  // Where it applies, only its limit keeps it from covering the whole effect.
+  claim if @change == change and @benefits.has(benefit) and (@may == :lower) == (effect < 0) {
+    result == effect.abs() or result == @up_to
+  }
+
   direction: Direction = if effect < 0 { :lower } else { :raise }
   if @change != change or @may != direction or not @benefits.has(benefit) { return 0 }
   if @up_to is some(limit) { min(effect.abs(), limit) } else { effect.abs() }

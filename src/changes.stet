@@ -13,6 +13,17 @@ pub type Change = dated_offsets | new_precedence | deduct_once | protected_minim
 // What one benefit should pay in one month under the shortcut, and then after each change.
 pub data Stages { shortcut: Kroner, after: [Kroner; Change.all.size] }
 
+pub spec fn Stages.effect_of(self, change: Change) -> Int {
+  match change {
+    :dated_offsets => @after[0] - @shortcut
+    :new_precedence => @after[1] - @after[0]
+    :deduct_once => @after[2] - @after[1]
+    :protected_minimums => @after[3] - @after[2]
+  }
+}
+
+pub spec fn Stages.after_all(self) -> Int { @after[Change.all.size - 1] }
+
 const old_order: [Benefit; 5] = [:sickness, :parental, :unemployment, :work_assessment, :disability]
 
 // `days` are the case's days in the month.

@@ -33,6 +33,24 @@ pub fn Difference.new(
   listed: [Approval],
 ) -> Difference {
   claim result.old_amount == old_amount and result.new_amount == new_amount
+
+  // Each cause has one part, which is just its own step on the way from the old amount to the new.
+  claim result.parts.map(part => part.cause) == [
+    :old_module,
+    :intended(:dated_offsets),
+    :intended(:new_precedence),
+    :intended(:deduct_once),
+    :intended(:protected_minimums),
+    :new_calculation,
+  ]
+  claim every part in result.parts {
+    part.amount == match part.cause {
+      :old_module => model.shortcut - old_amount
+      :intended(change) => model.effect_of(change)
+      :new_calculation => new_amount - model.after_all()
+    }
+  }
+
   claim every part in result.parts {
     if part.cause is :intended(change) {
       part.cover == best_cover(listed, change, benefit, part.amount)
@@ -100,4 +118,57 @@ pub proof fn no_reduction_passes_without_approval(
   require new_amount < old_amount
   require every one in listed { one.may == :raise or not one.benefits.has(benefit) }
   claim Difference(benefit, old_amount, new_amount, model, listed).verdict() == :failed
+}
+
+// This reads the list for itself, so that a slip in `covers` or `best_cover` can't reach it.
+pub spec fn is_approved(listed: [Approval], change: Change, benefit: Benefit, effect: Int) -> Bool {
+  effect == 0 or any one in listed {
+    one.change == change
+      and one.benefits.has(benefit)
+      and (if effect < 0 { one.may == :lower } else { one.may == :raise })
+      and if one.up_to is some(limit) { effect.abs() <= limit }
+  }
+}
+
+// Neither side strays from the model, and the whole effect of each change is approved.
+pub spec fn is_accounted_for(
+  benefit: Benefit,
+  old_amount: Kroner,
+  new_amount: Kroner,
+  model: Stages,
+  listed: [Approval],
+) -> Bool {
+  old_amount == model.shortcut and new_amount == model.after_all() and every change: Change {
+    is_approved(listed, change, benefit, model.effect_of(change))
+  }
+}
+
+// Either side strays from the model at the person's cost, or a change takes more than is approved.
+pub spec fn has_unapproved_loss(
+  benefit: Benefit,
+  old_amount: Kroner,
+  new_amount: Kroner,
+  model: Stages,
+  listed: [Approval],
+) -> Bool {
+  old_amount > model.shortcut or new_amount < model.after_all() or any change: Change {
+    model.effect_of(change) < 0
+      and not is_approved(listed, change, benefit, model.effect_of(change))
+  }
+}
+
+// Says exactly which payments fail, and which pass without a flag, with no mention of parts.
+pub proof fn verdict_follows_the_list(
+  benefit: Benefit,
+  old_amount: Kroner,
+  new_amount: Kroner,
+  model: Stages,
+  listed: [Approval],
+) {
+  spec verdict = Difference(benefit, old_amount, new_amount, model, listed).verdict()
+  spec is_clear = is_accounted_for(benefit, old_amount, new_amount, model, listed)
+  claim (verdict is :same | :approved) == is_clear
+  claim (verdict == :failed)
+    == (new_amount < old_amount and not is_clear
+      or has_unapproved_loss(benefit, old_amount, new_amount, model, listed))
 }
