@@ -31,7 +31,22 @@ pub data CaseFile { cases: List<Case> } where not cases.is_empty(), "there are n
 
 pub CaseFile is Json
 
+pub spec fn Award.has_day(self, day: Int) -> Bool { @from.day_number() <= day <= @to.day_number() }
+
+// No two awards of one benefit share a day.
+pub spec fn are_apart(awards: [Award]) -> Bool {
+  every later in 0..awards.size {
+    every earlier in 0..later { not clash(awards[earlier], awards[later]) }
+  }
+}
+
+spec fn clash(one: Award, other: Award) -> Bool {
+  one.benefit == other.benefit and one.from <= other.to and other.from <= one.to
+}
+
 fn repeats_a_benefit(awards: [Award]) -> Bool {
+  claim result == not are_apart(awards)
+
   in_order = awards.sorted_by(award => (Int(award.benefit), award.from))
   for at in 1..in_order.size {
     earlier = in_order[at - 1]

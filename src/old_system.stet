@@ -24,9 +24,15 @@ pub data OldSystemError { message: Text }
 
 const no_answer = "it gave no usable answer"
 
+// Python was asked about this award, and this was its answer.
+pub spec fn gave_rates(award: Award, rates: [DailyRate]) -> Bool {
+  any OldSystem.daily_rates(asked) returned :ok(answer) { asked == award and answer == rates }
+}
+
 // Returns the rate for each day of the award, in order.
 pub fn daily_rates(award: Award) -> List<DailyRate> {
   claim if succeeds { result.size == award.day_count() }
+  claim if succeeds { gave_rates(award, result) }
 
   rates = match OldSystem.daily_rates(award) {
     :ok(answer) => answer
@@ -41,7 +47,20 @@ pub fn daily_rates(award: Award) -> List<DailyRate> {
   rates
 }
 
+pub spec fn lists_just(by_month: MonthlyPayments, payments: [OldPayment]) -> Bool {
+  (every one in payments { by_month.get((one.month, one.benefit)) == one.amount })
+    and every key, _ in by_month {
+      any one in payments { (one.month, one.benefit) == key }
+    }
+}
+
 pub fn monthly_payments(awards: [Award]) -> MonthlyPayments {
+  claim if succeeds {
+    any OldSystem.monthly_payments(asked) returned :ok(answer) {
+      asked == awards and lists_just(result, answer)
+    }
+  }
+
   payments = match OldSystem.monthly_payments(awards) {
     :ok(answer) => answer
     :failed(error) => fail OldSystemError { message: error.message }

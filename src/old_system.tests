@@ -36,3 +36,14 @@ test "two payments for one month are refused" {
   OldSystem.monthly_payments.answer_next(:ok([payment, payment]))
   expect monthly_payments([]) fails OldSystemError { .. }
 }
+
+test "a broken answer isn't taken for a case with no payments" {
+  OldSystem.monthly_payments.answer_next(each(:malformed, :timed_out, :canceled))
+  expect monthly_payments([]) fails OldSystemError { .. }
+}
+
+test "an exception while Python works out the payments is passed on" {
+  expect monthly_payments([award(:sickness, "2023-12-31", "2024-01-01")]) fails OldSystemError {
+    ..,
+  }
+}
