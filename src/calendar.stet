@@ -111,7 +111,42 @@ fn Calendar.add(edit self, award: Award, rates: [DailyRate]) {
 
 pub fn month_of(day: DayNumber) -> YearMonth { Date.from_day_number(day).year_month() }
 
+pub spec fn is_in(month: YearMonth, day: Int) -> Bool {
+  date = time.date_of_epoch_day(day)
+  date.year == month.year and date.month == month.month
+}
+
+// A month's days are those from its first to its last.
+pub proof fn month_is_a_range(month: YearMonth, day: DayNumber) {
+  claim is_in(month, day)
+    == (month.first_day().day_number() <= day <= month.last_day().day_number())
+
+  date = time.date_of_epoch_day(day)
+  time.date_round_trip_from_day(day)
+  time.epoch_day_is_monotonic(date, month.first_day())
+  time.epoch_day_is_monotonic(month.last_day(), date)
+}
+
+// The days in `from..until` that are in the month.
+pub spec fn dates_in(month: YearMonth, from: Int, until: Int) -> List<Int> {
+  range_list(from, until).filter(day => is_in(month, day))
+}
+
+pub proof fn dates_are_a_range(month: YearMonth, from: DayNumber, to: DayNumber) {
+  decreases to - from
+  claim dates_in(month, from, to + 1) == range_list(
+    max(month.first_day().day_number(), from),
+    min(month.last_day().day_number(), to) + 1,
+  )
+
+  month_is_a_range(month, to)
+  if from < to { dates_are_a_range(month, from, to - 1) }
+}
+
 pub fn Calendar.days_in(self, month: YearMonth) -> [Rates] {
+  claim result == dates_in(month, @first, @last + 1).map(day => @on(day))
+
+  proof dates_are_a_range(month, @first, @last)
   from = max(month.first_day().day_number(), @first)
   to = min(month.last_day().day_number(), @last)
   if from > to { return [] }
