@@ -143,6 +143,25 @@ pub proof fn dates_are_a_range(month: YearMonth, from: DayNumber, to: DayNumber)
   if from < to { dates_are_a_range(month, from, to - 1) }
 }
 
+pub proof fn days_of_one_month(
+  other: YearMonth,
+  month: YearMonth,
+  start: DayNumber,
+  from: DayNumber,
+  until: Int,
+) {
+  require start <= from <= until
+  require month.first_day().day_number() <= from, until <= month.last_day().day_number() + 1
+  decreases until - from
+  claim dates_in(other, start, until).size
+    == dates_in(other, start, from).size + if other == month { until - from } else { 0 }
+
+  if from < until {
+    days_of_one_month(other, month, start, from, until - 1)
+    month_is_a_range(month, until - 1)
+  }
+}
+
 pub fn Calendar.days_in(self, month: YearMonth) -> [Rates] {
   claim result == dates_in(month, @first, @last + 1).map(day => @on(day))
 

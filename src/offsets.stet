@@ -39,6 +39,15 @@ pub type Settlement {
     charged_to(@offsets, at) <= @paid[at] - @entitlements[at].protected()
   }
 
+pub spec fn Settlement.paid_to(self, benefit: Benefit) -> Int {
+  range_list(0, @paid.size)
+    .sum(at => if @entitlements[at].benefit == benefit { @paid[at] } else { 0 })
+}
+
+pub spec fn Settlement.lists(self, benefit: Benefit) -> Bool {
+  any one in @entitlements { one.benefit == benefit }
+}
+
 spec fn taken_from(offsets: [Offset], target: Int) -> Int {
   offsets.sum(offset => if offset.target == target { offset.amount } else { 0 })
 }

@@ -1,7 +1,7 @@
 // The new calculation: a case is cut into dated segments, in each of which every day pays the same.
-import time { DayNumber }
+import time { DayNumber, YearMonth }
 import ./calendar { Calendar, Rates }
-import ./cases { Kroner }
+import ./cases { Benefit }
 import ./offsets { Settlement }
 import ./old_system { MonthlyPayments }
 import ./rules { Rules }
@@ -47,19 +47,119 @@ spec fn is_right_for_each_day(segment: Segment, days: Calendar, rules: Rules) ->
     }
 }
 
+// What the timeline pays a benefit on the days that are in a month.
+pub spec fn paid_in(timeline: [Segment], month: YearMonth, benefit: Benefit) -> Int {
+  timeline.sum(segment => segment.days_in(month) * segment.daily.paid_to(benefit))
+}
+
+// The timeline lists the benefit on a day in the month, even if it pays nothing.
+pub spec fn is_listed(timeline: [Segment], month: YearMonth, benefit: Benefit) -> Bool {
+  any segment in timeline { segment.days_in(month) > 0 and segment.daily.lists(benefit) }
+}
+
+spec fn Segment.days_in(self, month: YearMonth) -> Int {
+  calendar.dates_in(month, @from, @to + 1).size
+}
+
 // Adds up the segments by calendar month, which is how the old module pays.
 pub fn monthly_payments(timeline: [Segment]) -> MonthlyPayments {
-  var payments = MonthlyPayments()
-  for segment in timeline {
-    for month in calendar.month_of(segment.from).through(calendar.month_of(segment.to)) {
-      from = max(month.first_day().day_number(), segment.from)
-      to = min(month.last_day().day_number(), segment.to)
-      for at, entitlement in segment.daily.entitlements {
-        payments.get_or_insert((month, entitlement.benefit), 0) += (to - from + 1)
-          * segment.daily.paid[at]
-      }
+  claim every month: YearMonth {
+    every benefit: Benefit {
+      (result.get((month, benefit)) else 0) == paid_in(timeline, month, benefit)
+        and result.has((month, benefit)) == is_listed(timeline, month, benefit)
     }
   }
 
+  var payments = MonthlyPayments()
+  for at, segment in timeline {
+    invariant every month: YearMonth {
+      every benefit: Benefit {
+        (payments.get((month, benefit)) else 0) == paid_in(timeline[..at], month, benefit)
+          and payments.has((month, benefit)) == is_listed(timeline[..at], month, benefit)
+      }
+    }
+
+    add_segment(edit payments, segment)
+  }
+
   payments
+}
+
+// `after` is `before` with the segment's days before `until` added to their months.
+spec fn has_added(
+  before: MonthlyPayments,
+  after: MonthlyPayments,
+  segment: Segment,
+  until: Int,
+) -> Bool {
+  every month: YearMonth {
+    every benefit: Benefit {
+      day_count = calendar.dates_in(month, segment.from, until).size
+      (after.get((month, benefit)) else 0)
+          == (before.get((month, benefit)) else 0) + day_count * segment.daily.paid_to(benefit)
+        and after.has((month, benefit))
+          == (before.has((month, benefit)) or day_count > 0 and segment.daily.lists(benefit))
+    }
+  }
+}
+
+fn add_segment(edit payments: MonthlyPayments, segment: Segment) {
+  claim has_added(old payments, payments, segment, segment.to + 1)
+
+  var from: Int = segment.from
+  while from <= segment.to {
+    invariant segment.from <= from <= segment.to + 1
+    invariant has_added(old payments, payments, segment, from)
+
+    month = calendar.month_of(from)
+    until = min(month.last_day().day_number(), segment.to) + 1
+    proof calendar.month_is_a_range(month, from)
+    prove every other: YearMonth {
+      calendar.dates_in(other, segment.from, until).size
+        == calendar.dates_in(other, segment.from, from).size
+          + if other == month { until - from } else { 0 }
+    } by {
+      calendar.days_of_one_month(other, month, segment.from, from, until)
+    }
+
+    add_days(edit payments, month, until - from, segment.daily)
+    from = until
+  }
+}
+
+fn add_days(edit payments: MonthlyPayments, month: YearMonth, day_count: Size, daily: Settlement) {
+  claim every other: YearMonth {
+    every benefit: Benefit {
+      key = (other, benefit)
+      (payments.get(key) else 0)
+          == ((old payments).get(key) else 0)
+            + (if other == month { day_count * daily.paid_to(benefit) } else { 0 })
+        and payments.has(key)
+          == ((old payments).has(key) or other == month and daily.lists(benefit))
+    }
+  }
+
+  for at, entitlement in daily.entitlements {
+    invariant every other: YearMonth {
+      every benefit: Benefit {
+        key = (other, benefit)
+        (payments.get(key) else 0)
+            == ((old payments).get(key) else 0)
+              + (if other == month {
+                day_count * range_list(0, at).sum(i => if daily.entitlements[i].benefit == benefit {
+                  daily.paid[i]
+                } else {
+                  0
+                })
+              } else {
+                0
+              })
+          and payments.has(key)
+            == ((old payments).has(key)
+              or other == month and any one in daily.entitlements[..at] { one.benefit == benefit })
+      }
+    }
+
+    payments.get_or_insert((month, entitlement.benefit), 0) += day_count * daily.paid[at]
+  }
 }

@@ -46,3 +46,10 @@ test "a segment is shared among the months that it crosses" {
     ((month("2026-03"), :sickness), 1000),
   ])
 }
+
+test "the months are right over a new year, a leap day and the last possible day" {
+  timeline = timeline_of([award(:sickness, "2027-12-31", "2028-03-01")])
+  expect monthly_payments(timeline).values() == [1000, 31_000, 29_000, 1000]
+  expect monthly_payments(timeline_of([award(:sickness, "9999-11-30", "9999-12-31")])).values()
+    == [1000, 31_000]
+}
