@@ -5,6 +5,7 @@
 // any surprise in them.
 import ./calendar { Rates }
 import ./cases { Benefit, Kroner }
+import ./described
 import ./rules { Rules }
 
 // They're made in this order, and each one's effect is measured with the earlier ones in place.
@@ -26,20 +27,45 @@ pub spec fn Stages.after_all(self) -> Int { @after[Change.all.size - 1] }
 
 const old_order: [Benefit; 5] = [:sickness, :parental, :unemployment, :work_assessment, :disability]
 
+pub spec fn Stages.are_as_described(self, days: [Rates], benefit: Benefit, rules: Rules) -> Bool {
+  @shortcut == described.by_shortcut(days, benefit) and every change: Change {
+    @after[Int(change)] == described_after(change, days, benefit, rules)
+  }
+}
+
+spec fn described_after(change: Change, days: [Rates], benefit: Benefit, rules: Rules) -> Int {
+  new_order = rules.precedence.map(rule => rule.benefit)
+  match change {
+    :dated_offsets => days.sum(day => described.by_date(day, benefit, Benefit.all))
+    :new_precedence => days.sum(day => described.by_date(day, benefit, new_order))
+    :deduct_once => days.sum(day => described.deducted_once(day, benefit, rules.precedence, false))
+    :protected_minimums =>
+      days.sum(day => described.deducted_once(day, benefit, rules.precedence, true))
+  }
+}
+
 // `days` are the case's days in the month.
 pub fn stages(days: [Rates], benefit: Benefit, rules: Rules) -> Stages {
-  new_order = rules.precedence.map(rule => rule.benefit)
-  var after: [Kroner; Change.all.size] = [0; Change.all.size]
-  for at, change in Change.all {
-    after[at] = days.sum(day => match change {
-      :dated_offsets => less_all_earlier_rates(day, benefit, old_order)
-      :new_precedence => less_all_earlier_rates(day, benefit, new_order)
-      :deduct_once => less_unused_income(day, benefit, rules, has_minimums: false)
-      :protected_minimums => less_unused_income(day, benefit, rules, has_minimums: true)
-    })
-  }
+  claim result.are_as_described(days, benefit, rules)
 
+  var after: [Kroner; Change.all.size] = [0; Change.all.size]
+  for at, change in Change.all { after[at] = paid_after(change, days, benefit, rules) }
   Stages { shortcut: by_whole_month(days, benefit), after }
+}
+
+fn paid_after(change: Change, days: [Rates], benefit: Benefit, rules: Rules) -> Kroner {
+  claim result == described_after(change, days, benefit, rules)
+
+  match change {
+    :dated_offsets => days.sum(day => less_all_earlier_rates(day, benefit, old_order))
+    :new_precedence => {
+      new_order = rules.precedence.map(rule => rule.benefit)
+      days.sum(day => less_all_earlier_rates(day, benefit, new_order))
+    }
+    :deduct_once => days.sum(day => less_unused_income(day, benefit, rules, has_minimums: false))
+    :protected_minimums =>
+      days.sum(day => less_unused_income(day, benefit, rules, has_minimums: true))
+  }
 }
 
 // A benefit that isn't awarded has nothing to pay or to deduct.
@@ -50,24 +76,39 @@ fn earlier_than(benefit: Benefit, order: [Benefit]) -> [Benefit] {
 }
 
 fn by_whole_month(days: [Rates], benefit: Benefit) -> Kroner {
+  claim result == described.by_shortcut(days, benefit)
+
   var daily_income = 0
-  for source in earlier_than(benefit, old_order) {
+  earlier = earlier_than(benefit, old_order)
+  prove earlier == Benefit.all[..Int(benefit)] by { cases benefit }
+  for at, source in earlier {
+    invariant daily_income == earlier[..at].sum(one => described.first_rate(days, one))
+
     if days.first_where(day => day.get(source) is not none) is some(first_day) {
       daily_income += rate_of(first_day, source)
     }
   }
 
   rates = days.filter_map(day => day.get(benefit))
+  prove rates.sum() == days.sum(day => described.rate(day, benefit))
+  prove rates.size == days.count(day => day.get(benefit) is not none)
   max(rates.sum() - daily_income * rates.size, 0)
 }
 
 fn less_all_earlier_rates(day: Rates, benefit: Benefit, order: [Benefit]) -> Kroner {
+  claim result == described.by_date(day, benefit, order)
+
   max(rate_of(day, benefit) - earlier_than(benefit, order).sum(source => rate_of(day, source)), 0)
 }
 
 fn less_unused_income(day: Rates, benefit: Benefit, rules: Rules, has_minimums: Bool) -> Kroner {
+  claim result == described.deducted_once(day, benefit, rules.precedence, has_minimums)
+
   var unused_income = 0
-  for rule in rules.precedence {
+  for at, rule in rules.precedence {
+    invariant unused_income == described.unused_income(day, rules.precedence[..at], has_minimums)
+    invariant every earlier in rules.precedence[..at] { earlier.benefit != benefit }
+
     rate = rate_of(day, rule.benefit)
     exposed = if has_minimums { max(rate - rule.daily_minimum, 0) } else { rate }
     offset = min(exposed, unused_income)
