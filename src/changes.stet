@@ -118,3 +118,47 @@ fn less_unused_income(day: Rates, benefit: Benefit, rules: Rules, has_minimums: 
 
   panic("the rules list every benefit")
 }
+
+// A change that alters nothing mustn't lend its approval to a reduction that has another cause.
+pub proof fn idle_changes_are_worth_nothing(
+  model: Stages,
+  days: [Rates],
+  benefit: Benefit,
+  rules: Rules,
+) {
+  require model.are_as_described(days, benefit, rules)
+  claim if rules.precedence.map(rule => rule.benefit) == Benefit.all {
+    model.effect_of(:new_precedence) == 0
+  }
+
+  claim if every rule in rules.precedence { rule.daily_minimum == 0 } {
+    model.effect_of(:protected_minimums) == 0
+  }
+
+  prove every day in days {
+    if every rule in rules.precedence { rule.daily_minimum == 0 } {
+      described.deducted_once(day, benefit, rules.precedence, true)
+        == described.deducted_once(day, benefit, rules.precedence, false)
+    }
+  } by {
+    described.minimums_of_zero_change_nothing(day, benefit, rules.precedence)
+  }
+}
+
+// No reduction is ever put down to deducting income once.
+pub proof fn deducting_once_never_lowers(
+  model: Stages,
+  days: [Rates],
+  benefit: Benefit,
+  rules: Rules,
+) {
+  require model.are_as_described(days, benefit, rules)
+  claim model.effect_of(:deduct_once) >= 0
+
+  prove every day in days {
+    described.by_date(day, benefit, rules.precedence.map(rule => rule.benefit))
+      <= described.deducted_once(day, benefit, rules.precedence, false)
+  } by {
+    described.once_is_no_more_than_in_full(day, benefit, rules.precedence)
+  }
+}

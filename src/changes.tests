@@ -1,7 +1,8 @@
+import time { Date }
 import ./calendar { Calendar }
-import ./cases { Awards }
+import ./cases { Award, Awards }
 import ./helpers { DrawnAward, DrawnRules, award, drawn_awards, month, sample_rules }
-import ./old_system
+import ./old_system { OldSystem }
 import ./timeline
 
 fn stages_in_june(awards: Awards, benefit: Benefit) -> Stages {
@@ -47,5 +48,67 @@ test "the model begins at Python's payments, and ends at the timeline's" (
     model = stages(days.days_in(in_month), benefit, drawn.rules())
     expect model.shortcut == old_amount
     expect new_payments.get((in_month, benefit)) == model.after[Int(Change.protected_minimums)]
+  }
+}
+
+// The next three tests check the middle steps against code that the model doesn't share.
+test "dated offsets pay what Python does when it's given one day at a time" (
+  first: DrawnAward,
+  more: List<DrawnAward>,
+  drawn: DrawnRules,
+) {
+  awards = drawn_awards("2026-08-15", first, more)
+  days = Calendar.of(awards)
+  var expected = old_system.MonthlyPayments()
+  for day in Date.from_day_number(days.first).through(Date.from_day_number(days.last)) {
+    for_one_day = awards
+      .filter(one => one.from <= day <= one.to)
+      .map(one => Award { ..one, from: day, to: day })
+    for key, amount in old_system.monthly_payments(for_one_day) {
+      expected.get_or_insert(key, 0) += amount
+    }
+  }
+
+  for (in_month, benefit), amount in expected {
+    model = stages(days.days_in(in_month), benefit, drawn.rules())
+    expect model.after[Int(Change.dated_offsets)] == amount
+  }
+}
+
+test "the new precedence pays what the old one would if the benefits swapped names" (
+  first: DrawnAward,
+  more: List<DrawnAward>,
+  drawn: DrawnRules,
+) {
+  awards = drawn_awards("2026-06-01", first, more)
+  new_rules = drawn.rules()
+  days = Calendar.of(awards).days_in(month("2026-06"))
+
+  // The awards keep their rates under their new names.
+  for rates in awards.map(one => old_system.daily_rates(one)) {
+    OldSystem.daily_rates.answer_next(:ok(rates))
+  }
+
+  new_names = Map.of(Benefit.all, name => (new_rules.precedence[Int(name)].benefit, name))
+  renamed = Calendar.of(awards.map(one => Award { ..one, benefit: new_names[one.benefit] }))
+    .days_in(month("2026-06"))
+  for benefit, new_name in new_names {
+    expect stages(days, benefit, new_rules).after[Int(Change.new_precedence)]
+      == stages(renamed, new_name, new_rules).after[Int(Change.dated_offsets)]
+  }
+}
+
+test "deducting once pays what the timeline does when there are no minimums" (
+  first: DrawnAward,
+  more: List<DrawnAward>,
+  drawn: DrawnRules,
+) {
+  days = Calendar.of(drawn_awards("2026-08-15", first, more))
+  unprotected = DrawnRules { ..drawn, minimums: [0; 5] }.rules()
+  for (in_month, benefit), amount in timeline.monthly_payments(
+    timeline.segments(days, unprotected)
+  ) {
+    model = stages(days.days_in(in_month), benefit, drawn.rules())
+    expect model.after[Int(Change.deduct_once)] == amount
   }
 }

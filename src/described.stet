@@ -54,3 +54,22 @@ pub spec fn deducted_once(
     unused_income(day, precedence[..at], has_minimums),
   )
 }
+
+pub proof fn minimums_of_zero_change_nothing(day: Rates, benefit: Benefit, precedence: [Rule]) {
+  require every rule in precedence { rule.daily_minimum == 0 }
+  claim deducted_once(day, benefit, precedence, true)
+    == deducted_once(day, benefit, precedence, false)
+
+  prove every at in 0..=precedence.size {
+    unused_income(day, precedence[..at], true) == unused_income(day, precedence[..at], false)
+  }
+}
+
+pub proof fn once_is_no_more_than_in_full(day: Rates, benefit: Benefit, precedence: [Rule]) {
+  spec order = precedence.map(rule => rule.benefit)
+  claim by_date(day, benefit, order) <= deducted_once(day, benefit, precedence, false)
+
+  prove every at in 0..=precedence.size {
+    unused_income(day, precedence[..at], false) <= order[..at].sum(source => rate(day, source))
+  }
+}
