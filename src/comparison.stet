@@ -3,7 +3,7 @@ import time { YearMonth }
 import ./approvals { Approval }
 import ./calendar { Calendar }
 import ./cases { Benefit, Case, Kroner }
-import ./changes
+import ./changes { Stages }
 import ./difference { Difference }
 import ./old_system { MonthlyPayments }
 import ./rules { Rules }
@@ -12,7 +12,53 @@ import ./timeline { Segment }
 pub data Row { month: YearMonth, benefit: Benefit, difference: Difference }
 pub data Outcome { name: Text, segments: List<Segment>, rows: List<Row> }
 
+// The row is judged by its own benefit, its own month's days, and this list of approvals.
+spec fn Row.is_judged(self, days: Calendar, new_rules: Rules, listed: [Approval]) -> Bool {
+  any model: Stages {
+    model.are_as_described(days.days_in(@month), @benefit, new_rules)
+      and @difference.follows(@benefit, model, listed)
+  }
+}
+
+spec fn has_row(rows: [Row], month: YearMonth, benefit: Benefit) -> Bool {
+  any row in rows { row.month == month and row.benefit == benefit }
+}
+
+// There's a row for each payment that Python or the timeline lists, at those two amounts.
+spec fn Outcome.compares(self, old_payments: MonthlyPayments) -> Bool {
+  (every month: YearMonth {
+    every benefit: Benefit {
+      has_row(@rows, month, benefit)
+        == (old_payments.has((month, benefit)) or timeline.is_listed(@segments, month, benefit))
+    }
+  })
+    and every row in @rows {
+      row.difference.old_amount == (old_payments.get((row.month, row.benefit)) else 0)
+        and row.difference.new_amount == timeline.paid_in(@segments, row.month, row.benefit)
+    }
+}
+
 pub fn examine(one: Case, new_rules: Rules, listed: [Approval]) -> Outcome {
+  claim if succeeds { result.name == one.name }
+
+  // The timeline and the rows come from one calendar, which has this case's awards at the old
+  // rates.
+  claim if succeeds {
+    any Calendar.of(_) returned days {
+      days.spans(one.awards)
+        and days.has_benefits_of(one.awards)
+        and (every award in one.awards { days.has_old_rates(award) })
+        and timeline.is_timeline_of(result.segments, days, new_rules)
+        and every row in result.rows { row.is_judged(days, new_rules, listed) }
+    }
+  }
+
+  claim if succeeds {
+    any old_system.monthly_payments(_) returned old_payments {
+      old_system.gave_payments(one.awards, old_payments) and result.compares(old_payments)
+    }
+  }
+
   days = Calendar.of(one.awards)
   segments = timeline.segments(days, new_rules)
   old_payments = old_system.monthly_payments(one.awards)
@@ -46,18 +92,42 @@ fn compare(
       and row.difference.new_amount == (new_payments.get((row.month, row.benefit)) else 0)
   }
 
+  // Nor is any made up or repeated.
+  claim every row in result {
+    old_payments.has((row.month, row.benefit)) or new_payments.has((row.month, row.benefit))
+  }
+
+  claim result.all_distinct(row => (row.month, row.benefit))
+  claim every row in result { row.is_judged(days, new_rules, listed) }
+
   keys = old_payments.keys() + new_payments.keys().filter(key => not old_payments.has(key))
-  keys.sorted_by(((month, benefit)) => (month, Int(benefit))).map(((month, benefit)) => Row {
-    month,
-    benefit,
-    difference: Difference(
+  prove old_payments.keys().all_distinct(key => key)
+  prove new_payments.keys().filter(key => not old_payments.has(key)).all_distinct(key => key)
+  prove keys.all_distinct(key => key)
+  in_order = keys.sorted_by(((month, benefit)) => (month, Int(benefit)))
+  prove in_order.all_distinct(key => key)
+  var rows = List<Row>()
+  for at, (month, benefit) in in_order {
+    invariant rows.size == at
+    invariant every done in 0..at { (rows[done].month, rows[done].benefit) == in_order[done] }
+    invariant every row in rows {
+      row.difference.old_amount == (old_payments.get((row.month, row.benefit)) else 0)
+        and row.difference.new_amount == (new_payments.get((row.month, row.benefit)) else 0)
+    }
+
+    invariant every row in rows { row.is_judged(days, new_rules, listed) }
+
+    old_amount = amount_in(old_payments, month, benefit)
+    new_amount = amount_in(new_payments, month, benefit)
+    model = changes.stages(days.days_in(month), benefit, new_rules)
+    rows.push(Row {
+      month,
       benefit,
-      amount_in(old_payments, month, benefit),
-      amount_in(new_payments, month, benefit),
-      changes.stages(days.days_in(month), benefit, new_rules),
-      listed,
-    ),
-  })
+      difference: Difference(benefit, old_amount, new_amount, model, listed),
+    })
+  }
+
+  rows
 }
 
 pub fn passes(outcomes: [Outcome]) -> Bool {

@@ -25,6 +25,27 @@ pub type Difference {
   }
   claim every part in @parts { part.cover is none or part.cause is :intended(_) }
 
+// Each cause has one part, which is just its own step on the way from the old amount to the new. A
+// change's part is covered by the best approval that there is for it and this benefit.
+pub spec fn Difference.follows(self, benefit: Benefit, model: Stages, listed: [Approval]) -> Bool {
+  causes: [Cause] = [
+    :old_module,
+    :intended(:dated_offsets),
+    :intended(:new_precedence),
+    :intended(:deduct_once),
+    :intended(:protected_minimums),
+    :new_calculation,
+  ]
+  @parts.map(part => part.cause) == causes and every part in @parts {
+    match part.cause {
+      :old_module => part.amount == model.shortcut - @old_amount
+      :intended(change) => part.amount == model.effect_of(change)
+        and part.cover == best_cover(listed, change, benefit, part.amount)
+      :new_calculation => part.amount == @new_amount - model.after_all()
+    }
+  }
+}
+
 pub fn Difference.new(
   benefit: Benefit,
   old_amount: Kroner,
@@ -33,29 +54,7 @@ pub fn Difference.new(
   listed: [Approval],
 ) -> Difference {
   claim result.old_amount == old_amount and result.new_amount == new_amount
-
-  // Each cause has one part, which is just its own step on the way from the old amount to the new.
-  claim result.parts.map(part => part.cause) == [
-    :old_module,
-    :intended(:dated_offsets),
-    :intended(:new_precedence),
-    :intended(:deduct_once),
-    :intended(:protected_minimums),
-    :new_calculation,
-  ]
-  claim every part in result.parts {
-    part.amount == match part.cause {
-      :old_module => model.shortcut - old_amount
-      :intended(change) => model.effect_of(change)
-      :new_calculation => new_amount - model.after_all()
-    }
-  }
-
-  claim every part in result.parts {
-    if part.cause is :intended(change) {
-      part.cover == best_cover(listed, change, benefit, part.amount)
-    }
-  }
+  claim result.follows(benefit, model, listed)
 
   var parts: List<Part> = [
     Part { cause: :old_module, amount: model.shortcut - old_amount, cover: none },
@@ -131,27 +130,25 @@ pub spec fn is_approved(listed: [Approval], change: Change, benefit: Benefit, ef
 }
 
 // Neither side strays from the model, and the whole effect of each change is approved.
-pub spec fn is_accounted_for(
+pub spec fn Difference.is_accounted_for(
+  self,
   benefit: Benefit,
-  old_amount: Kroner,
-  new_amount: Kroner,
   model: Stages,
   listed: [Approval],
 ) -> Bool {
-  old_amount == model.shortcut and new_amount == model.after_all() and every change: Change {
+  @old_amount == model.shortcut and @new_amount == model.after_all() and every change: Change {
     is_approved(listed, change, benefit, model.effect_of(change))
   }
 }
 
 // Either side strays from the model at the person's cost, or a change takes more than is approved.
-pub spec fn has_unapproved_loss(
+pub spec fn Difference.has_unapproved_loss(
+  self,
   benefit: Benefit,
-  old_amount: Kroner,
-  new_amount: Kroner,
   model: Stages,
   listed: [Approval],
 ) -> Bool {
-  old_amount > model.shortcut or new_amount < model.after_all() or any change: Change {
+  @old_amount > model.shortcut or @new_amount < model.after_all() or any change: Change {
     model.effect_of(change) < 0
       and not is_approved(listed, change, benefit, model.effect_of(change))
   }
@@ -159,16 +156,16 @@ pub spec fn has_unapproved_loss(
 
 // Says exactly which payments fail, and which pass without a flag, with no mention of parts.
 pub proof fn verdict_follows_the_list(
+  difference: Difference,
   benefit: Benefit,
-  old_amount: Kroner,
-  new_amount: Kroner,
   model: Stages,
   listed: [Approval],
 ) {
-  spec verdict = Difference(benefit, old_amount, new_amount, model, listed).verdict()
-  spec is_clear = is_accounted_for(benefit, old_amount, new_amount, model, listed)
-  claim (verdict is :same | :approved) == is_clear
-  claim (verdict == :failed)
-    == (new_amount < old_amount and not is_clear
-      or has_unapproved_loss(benefit, old_amount, new_amount, model, listed))
+  require difference.follows(benefit, model, listed)
+
+  spec is_clear = difference.is_accounted_for(benefit, model, listed)
+  claim (difference.verdict() is :same | :approved) == is_clear
+  claim (difference.verdict() == :failed)
+    == (difference.new_amount < difference.old_amount and not is_clear
+      or difference.has_unapproved_loss(benefit, model, listed))
 }

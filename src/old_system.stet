@@ -47,7 +47,14 @@ pub fn daily_rates(award: Award) -> List<DailyRate> {
   rates
 }
 
-pub spec fn lists_just(by_month: MonthlyPayments, payments: [OldPayment]) -> Bool {
+// Python was asked about these awards, and these are the payments that it listed.
+pub spec fn gave_payments(awards: [Award], by_month: MonthlyPayments) -> Bool {
+  any OldSystem.monthly_payments(asked) returned :ok(answer) {
+    asked == awards and lists_just(by_month, answer)
+  }
+}
+
+spec fn lists_just(by_month: MonthlyPayments, payments: [OldPayment]) -> Bool {
   (every one in payments { by_month.get((one.month, one.benefit)) == one.amount })
     and every key, _ in by_month {
       any one in payments { (one.month, one.benefit) == key }
@@ -55,11 +62,7 @@ pub spec fn lists_just(by_month: MonthlyPayments, payments: [OldPayment]) -> Boo
 }
 
 pub fn monthly_payments(awards: [Award]) -> MonthlyPayments {
-  claim if succeeds {
-    any OldSystem.monthly_payments(asked) returned :ok(answer) {
-      asked == awards and lists_just(result, answer)
-    }
-  }
+  claim if succeeds { gave_payments(awards, result) }
 
   payments = match OldSystem.monthly_payments(awards) {
     :ok(answer) => answer

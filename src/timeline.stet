@@ -11,15 +11,19 @@ pub data Segment { from: DayNumber, to: DayNumber, daily: Settlement } where fro
 
 pub fn Segment.day_count(self) -> Int { @to - @from + 1 }
 
-pub fn segments(days: Calendar, rules: Rules) -> List<Segment> {
+pub spec fn is_timeline_of(timeline: [Segment], days: Calendar, rules: Rules) -> Bool {
   // Each day of the case belongs to exactly one segment, and no other day belongs to any.
-  claim every day: Int {
-    result.count(segment => segment.from <= day <= segment.to)
+  has_each_day_once = every day: Int {
+    timeline.count(segment => segment.from <= day <= segment.to)
       == if days.first <= day <= days.last { 1 } else { 0 }
   }
 
   // A segment's payments are right for each of its days, and not just for its first.
-  claim every segment in result { is_right_for_each_day(segment, days, rules) }
+  has_each_day_once and every segment in timeline { is_right_for_each_day(segment, days, rules) }
+}
+
+pub fn segments(days: Calendar, rules: Rules) -> List<Segment> {
+  claim is_timeline_of(result, days, rules)
 
   var timeline = List<Segment>(), from: Int = days.first
   for day in days.first..days.last + 1 {
