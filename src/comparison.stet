@@ -130,10 +130,12 @@ fn compare(
   rows
 }
 
+pub spec fn Outcome.has_passed(self) -> Bool {
+  every row in @rows { row.difference.verdict() != :failed }
+}
+
 pub fn passes(outcomes: [Outcome]) -> Bool {
-  claim result == every outcome in outcomes {
-    every row in outcome.rows { row.difference.verdict() != :failed }
-  }
+  claim result == every outcome in outcomes { outcome.has_passed() }
 
   not outcomes.any(outcome => outcome.rows.any(row => row.difference.verdict() == :failed))
 }

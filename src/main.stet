@@ -42,11 +42,37 @@ fn read<T: Json + Owned>(file: cli.File) -> T {
 
 // Returns whether the comparison passed. Nothing is printed unless every case could be worked out.
 fn run(options: Options) -> Bool {
+  // Each case in the file is examined, with the rules and the approvals in the other two files.
+  claim before comparison.examine(_, new_rules, listed) {
+    (any read<Rules>(file) returned found { file == options.rules and found == new_rules })
+      and any read<ApprovalFile>(file) returned found {
+        file == options.approved and found.approved == listed
+      }
+  }
+
+  claim if succeeds {
+    any read<CaseFile>(file) returned found {
+      file == options.cases and every one in found.cases { comparison.examine(one) returned _ }
+    }
+  }
+
+  // The report is given every outcome.
+  claim before report.text(reported) {
+    every comparison.examine(_, _, _) returned outcome { reported.has(outcome) }
+  }
+
+  // It passes just if none of them has a payment that fails.
+  claim if succeeds {
+    result == every comparison.examine(_, _, _) returned outcome { outcome.has_passed() }
+  }
+
   case_file = read<CaseFile>(options.cases)
   new_rules = read<Rules>(options.rules)
   approval_file = read<ApprovalFile>(options.approved)
   var outcomes = List<Outcome>()
-  for one in case_file.cases {
+  for at, one in case_file.cases {
+    invariant every done in case_file.cases[..at] { comparison.examine(done) returned _ }
+
     outcome = comparison.examine(one, new_rules, approval_file.approved) catch e {
       fail Failure {
         exit_code: could_not_finish,
@@ -65,6 +91,11 @@ fn run(options: Options) -> Bool {
 }
 
 fn main() -> u8 {
+  claim if run returned true { result == 0 }
+  claim if run returned false { result == 1 }
+  claim if run failed _ { result == 2 or result == 3 }
+  claim after cli.read<Options>(_) returned options { run(options) called }
+
   options = cli.read<Options>("benefit-periods") catch e { return cli.report(e) }
   has_passed = run(options) catch failure {
     return io.report(failure.exit_code, "benefit-periods: {system.unquoted_line(failure.message)}")
