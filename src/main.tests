@@ -89,3 +89,22 @@ test "a name or a reference can't forge a line of the report" with scenarios {
     expect ran.exit_code == 1 and not ran.stdout.contains("\nThe comparison passed.")
   })
 }
+
+test "a missing option is refused" with scenarios {
+  with_examples(() => {
+    expect run_command("cases --rules rules") == CommandResult {
+      exit_code: 2,
+      stderr: "benefit-periods: --approved is needed (see --help)\n",
+    }
+  })
+}
+
+test "a comparison doesn't pass if its report is lost" with scenarios {
+  with_examples(() => {
+    process =
+      scenarios.start_command("cases --rules rules --approved approved", has_piped_output: true)
+    process.close_output()
+    expect process.wait_for_exit(10s) == 3
+    expect process.stderr().contains("the output is incomplete")
+  })
+}

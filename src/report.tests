@@ -1,0 +1,141 @@
+// These tests read the printed report back, since no claim says what it prints.
+import time { YearMonth }
+import ./approvals { Approval, Direction }
+import ./cases { Benefit, Case, Kroner }
+import ./changes { Change }
+import ./helpers { DrawnAward, DrawnRules, date, drawn_awards, month }
+import ./old_system { MonthlyPayments }
+
+type Limit = Int where 0 <= it <= 5_000
+data DrawnApproval { change: Change, may: Direction, up_to: Limit? }
+
+fn drawn_list(drawn: [DrawnApproval]) -> List<Approval> {
+  var listed = List<Approval>()
+  for at, one in drawn {
+    listed.push(Approval {
+      reference: "V-{at}",
+      change: one.change,
+      may: one.may,
+      benefits: Benefit.all,
+      up_to: one.up_to,
+    })
+  }
+
+  listed
+}
+
+fn number(cell: Str) -> Int {
+  cell.replace(",", "").to_int() else panic("that's not a number")
+}
+
+fn benefit_named(cell: Str) -> Benefit {
+  Benefit.from_name(cell) else panic("that's not a benefit")
+}
+
+fn cells_of(line: Str) -> List<Text> {
+  line.split_text("  ").map(cell => "{cell.trim()}").filter(cell => cell != "")
+}
+
+// Adds up a printed timeline by month, a day at a time, and checks each line's own arithmetic.
+fn paid_in_timeline(printed: Str) -> MonthlyPayments {
+  var payments = MonthlyPayments(), dates = List<Date>()
+  for line in printed.lines()[1..] {
+    var cells = cells_of(line)
+    if not line.starts_with(" ") {
+      if dates.last() is some(previous) { expect previous.plus_days(1) == date(cells[0]) }
+      dates = date(cells[0]).through(date(cells[1]))
+      expect number(cells[2]) == dates.size
+      cells.remove_range(0, 3)
+    }
+
+    if cells == ["no benefit"] { continue }
+    paid = number(cells[2])
+    notes = (cells.get(4) else "").split_text(", ").filter(note => note.contains(" for "))
+    expect paid == number(cells[1]) - notes.sum(note => number(note.cut(' ').0))
+    expect number(cells[3]) == paid * dates.size
+    for day in dates {
+      payments.get_or_insert((day.year_month(), benefit_named(cells[0])), 0) += paid
+    }
+  }
+
+  payments
+}
+
+data PrintedRow {
+  key: (YearMonth, Benefit),
+  old_amount: Kroner,
+  new_amount: Kroner,
+  difference: Int,
+  verdict: Text,
+  reasons: List<(Int, Text)> = [],
+}
+
+fn printed_rows(printed: Str) -> List<PrintedRow> {
+  var rows = List<PrintedRow>()
+  for line in printed.lines()[1..] {
+    cells = cells_of(line)
+    if line.starts_with(" ") {
+      rows[rows.size - 1].reasons.push((number(cells[0]), cells[1]))
+      continue
+    }
+
+    rows.push(PrintedRow {
+      key: (month(cells[0]), benefit_named(cells[1])),
+      old_amount: number(cells[2]),
+      new_amount: number(cells[3]),
+      difference: number(cells[4]),
+      verdict: cells[5],
+    })
+  }
+
+  rows
+}
+
+// The verdict that a reader would reach from the row's printed lines alone.
+fn PrintedRow.apparent_verdict(self) -> Text {
+  unapproved = @reasons.filter(((_, reason)) => not reason.contains(", approved by V-"))
+  if @reasons.is_empty() { return "same" }
+  if unapproved.is_empty() { return "approved" }
+  if @difference < 0 or unapproved.any(((amount, _)) => amount < 0) { "FAILED" } else { "review" }
+}
+
+// The cases reach December, so some of them have unexplained differences.
+test "a report's figures and verdicts follow from its own lines" (
+  first: DrawnAward,
+  more: List<DrawnAward>,
+  drawn: DrawnRules,
+  approvals: List<DrawnApproval>,
+) {
+  awards = drawn_awards("2026-10-15", first, more)
+  outcome = comparison.examine(Case { name: "Kari", awards }, drawn.rules(), drawn_list(approvals))
+  printed = text([outcome])
+  [_, timeline, compared, ending] =
+    printed.split_text("\n\n").list() else panic("a report has four parts")
+
+  rows = printed_rows(compared)
+  expect Map.of(rows, row => (row.key, row.new_amount)) == paid_in_timeline(timeline)
+  expect Map.of(rows, row => (row.key, row.old_amount)) == old_system.monthly_payments(awards)
+
+  var expected = ""
+  for row in rows {
+    expect row.difference == row.new_amount - row.old_amount
+    expect row.difference == row.reasons.sum(((amount, _)) => amount)
+    expect row.verdict == row.apparent_verdict()
+    if row.verdict is "FAILED" | "review" {
+      expected.add("{row.verdict}: {row.key.0} {row.key.1.name}: Kari\n")
+    }
+  }
+
+  counts = ["same", "approved", "review", "FAILED"].map(verdict => {
+    "{rows.count(row => row.verdict == verdict)} {verdict.lower_ascii()}"
+  })
+
+  overall = if rows.any(row => row.verdict == "FAILED") { "FAILED" } else { "passed" }
+  expect ending == expected + "The comparison {overall}. Monthly payments: {counts.join(", ")}.\n"
+}
+
+test "a new calculation that strays from the model is named as the cause" {
+  part = Part { cause: :new_calculation, amount: -1, cover: none }
+  expect reasons(part)
+    == [(-1, "UNEXPLAINED: the new calculation departs from the intended changes")]
+}
