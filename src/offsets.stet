@@ -39,6 +39,14 @@ pub type Settlement {
     charged_to(@offsets, at) <= @paid[at] - @entitlements[at].protected()
   }
 
+  // No offset is missed: a payment only stays above its minimum if all earlier income is used up.
+  claim every target in 0..@paid.size {
+    every source in 0..target {
+      @paid[target] == @entitlements[target].protected()
+        or charged_to(@offsets, source) == @paid[source] - @entitlements[source].protected()
+    }
+  }
+
 pub spec fn Settlement.paid_to(self, benefit: Benefit) -> Int {
   range_list(0, @paid.size)
     .sum(at => if @entitlements[at].benefit == benefit { @paid[at] } else { 0 })
@@ -71,15 +79,6 @@ spec fn twice_the_total(entitlements: [Entitlement]) -> Int {
 pub fn settle(entitlements: [Entitlement]) -> Settlement {
   claim result.entitlements == entitlements
   claim 2 * result.paid.sum() == twice_the_total(entitlements)
-
-  // No offset is missed: a payment only stays above its minimum if all earlier income is used up.
-  claim every target in 0..entitlements.size {
-    every source in 0..target {
-      result.paid[target] == entitlements[target].protected()
-        or charged_to(result.offsets, source)
-          == result.paid[source] - entitlements[source].protected()
-    }
-  }
 
   var paid = List<DailyRate>(), offsets = List<Offset>()
   var unused_income = List<DailyRate>()
