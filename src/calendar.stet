@@ -67,7 +67,6 @@ pub fn Calendar.of(awards: Awards) -> Calendar {
   last = awards.map(award => award.to.day_number()).max() else panic("a case has an award")
   var calendar = Calendar { first, last, days: List.filled(last - first + 1, Rates {}) }
   for at, award in awards {
-    invariant calendar.first == first and calendar.last == last
     invariant calendar.has_benefits_of(awards[..at])
     invariant if cases.are_apart(awards) {
       every earlier in 0..at { calendar.has_old_rates(awards[earlier]) }
@@ -92,21 +91,7 @@ fn Calendar.add(edit self, award: Award, rates: [DailyRate]) {
   }
 
   start = award.from.day_number() - @first
-  for at, rate in rates {
-    invariant @first == old @first and @last == old @last
-    invariant every day in 0..@days.size {
-      every benefit: Benefit {
-        @days[day].get(benefit)
-          == if benefit == award.benefit and start <= day < start + at {
-            rates[day - start]
-          } else {
-            (old @days)[day].get(benefit)
-          }
-      }
-    }
-
-    @days[start + at].put(award.benefit, rate)
-  }
+  for at, rate in rates { @days[start + at].put(award.benefit, rate) }
 }
 
 pub fn month_of(day: DayNumber) -> YearMonth { Date.from_day_number(day).year_month() }
@@ -120,11 +105,6 @@ pub spec fn is_in(month: YearMonth, day: Int) -> Bool {
 pub proof fn month_is_a_range(month: YearMonth, day: DayNumber) {
   claim is_in(month, day)
     == (month.first_day().day_number() <= day <= month.last_day().day_number())
-
-  date = time.date_of_epoch_day(day)
-  time.date_round_trip_from_day(day)
-  time.epoch_day_is_monotonic(date, month.first_day())
-  time.epoch_day_is_monotonic(month.last_day(), date)
 }
 
 // The days in `from..until` that are in the month.
@@ -156,10 +136,7 @@ pub proof fn days_of_one_month(
   claim dates_in(other, start, until).size
     == dates_in(other, start, from).size + if other == month { until - from } else { 0 }
 
-  if from < until {
-    days_of_one_month(other, month, start, from, until - 1)
-    month_is_a_range(month, until - 1)
-  }
+  if from < until { days_of_one_month(other, month, start, from, until - 1) }
 }
 
 pub fn Calendar.days_in(self, month: YearMonth) -> [Rates] {

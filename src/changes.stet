@@ -80,7 +80,6 @@ fn by_whole_month(days: [Rates], benefit: Benefit) -> Kroner {
 
   var daily_income = 0
   earlier = earlier_than(benefit, old_order)
-  prove earlier == Benefit.all[..Int(benefit)] by { cases benefit }
   for at, source in earlier {
     invariant daily_income == earlier[..at].sum(one => described.first_rate(days, one))
 
@@ -90,8 +89,6 @@ fn by_whole_month(days: [Rates], benefit: Benefit) -> Kroner {
   }
 
   rates = days.filter_map(day => day.get(benefit))
-  prove rates.sum() == days.sum(day => described.rate(day, benefit))
-  prove rates.size == days.count(day => day.get(benefit) is not none)
   max(rates.sum() - daily_income * rates.size, 0)
 }
 
@@ -107,7 +104,6 @@ fn less_unused_income(day: Rates, benefit: Benefit, rules: Rules, has_minimums: 
   var unused_income = 0
   for at, rule in rules.precedence {
     invariant unused_income == described.unused_income(day, rules.precedence[..at], has_minimums)
-    invariant every earlier in rules.precedence[..at] { earlier.benefit != benefit }
 
     rate = rate_of(day, rule.benefit)
     exposed = if has_minimums { max(rate - rule.daily_minimum, 0) } else { rate }

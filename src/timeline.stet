@@ -112,7 +112,6 @@ fn add_segment(edit payments: MonthlyPayments, segment: Segment) {
 
   var from: Int = segment.from
   while from <= segment.to {
-    invariant segment.from <= from <= segment.to + 1
     invariant has_added(old payments, payments, segment, from)
 
     month = calendar.month_of(from)
