@@ -47,8 +47,11 @@ pub type Settlement {
     }
   }
 
-pub spec fn Settlement.paid_to(self, benefit: Benefit) -> Int {
-  range_list(0, @paid.size)
+pub spec fn Settlement.paid_to(self, benefit: Benefit) -> Int { @paid_among(@paid.size, benefit) }
+
+// What the first `count` payments give to the benefit.
+pub spec fn Settlement.paid_among(self, count: Int, benefit: Benefit) -> Int {
+  range_list(0, min(count, @paid.size))
     .sum(at => if @entitlements[at].benefit == benefit { @paid[at] } else { 0 })
 }
 

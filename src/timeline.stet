@@ -109,10 +109,12 @@ spec fn has_added(
 
 fn add_segment(edit payments: MonthlyPayments, segment: Segment) {
   claim has_added(old payments, payments, segment, segment.to + 1)
+  claim terminates
 
   var from: Int = segment.from
   while from <= segment.to {
     invariant has_added(old payments, payments, segment, from)
+    decreases segment.to + 1 - from
 
     month = calendar.month_of(from)
     until = min(month.last_day().day_number(), segment.to) + 1
@@ -134,11 +136,10 @@ fn add_days(edit payments: MonthlyPayments, month: YearMonth, day_count: Size, d
   claim every other: YearMonth {
     every benefit: Benefit {
       key = (other, benefit)
-      (payments.get(key) else 0)
-          == ((old payments).get(key) else 0)
-            + (if other == month { day_count * daily.paid_to(benefit) } else { 0 })
-        and payments.has(key)
-          == ((old payments).has(key) or other == month and daily.lists(benefit))
+      added = if other == month { day_count * daily.paid_to(benefit) } else { 0 }
+      is_added = other == month and daily.lists(benefit)
+      (payments.get(key) else 0) == ((old payments).get(key) else 0) + added
+        and payments.has(key) == ((old payments).has(key) or is_added)
     }
   }
 
@@ -146,20 +147,10 @@ fn add_days(edit payments: MonthlyPayments, month: YearMonth, day_count: Size, d
     invariant every other: YearMonth {
       every benefit: Benefit {
         key = (other, benefit)
-        (payments.get(key) else 0)
-            == ((old payments).get(key) else 0)
-              + (if other == month {
-                day_count * range_list(0, at).sum(i => if daily.entitlements[i].benefit == benefit {
-                  daily.paid[i]
-                } else {
-                  0
-                })
-              } else {
-                0
-              })
-          and payments.has(key)
-            == ((old payments).has(key)
-              or other == month and any one in daily.entitlements[..at] { one.benefit == benefit })
+        added = if other == month { day_count * daily.paid_among(at, benefit) } else { 0 }
+        is_added = other == month and any one in daily.entitlements[..at] { one.benefit == benefit }
+        (payments.get(key) else 0) == ((old payments).get(key) else 0) + added
+          and payments.has(key) == ((old payments).has(key) or is_added)
       }
     }
 
