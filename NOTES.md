@@ -26,7 +26,6 @@
 
 - An award with a rate of 0 still counts as awarded, and has its rows in the report.
 - A renewal at the same rate doesn't begin a new segment, and nor does a new month.
-- When several earlier benefits have unused income, the one that comes first is deducted first.
 - Of two approvals that cover the same amount, the report names the first.
 - If only one calculation lists a monthly payment, the other is taken to pay 0.
 - A reduction also fails if it's smaller than the approved changes predict, since part of the

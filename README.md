@@ -75,8 +75,13 @@ December, which the model knows nothing about.
 
 ## What's proved
 
-These hold for any rates that Python gives, and any rules file:
+These hold for any answers that Python gives, and any three files that are accepted. They're about
+runs that finish: it isn't proved that a run can't panic or run out of memory.
 
+The timeline:
+
+- A case is only accepted if no two awards of one benefit share a day.
+- Each day has just the benefits that are awarded on it, at the rates that Python gave for that day.
 - Each day of a case is in exactly one segment, which has that day's benefits, rates and minimums.
 - The same income is never deducted twice: on any day, the offsets that are charged to a benefit
   come to no more than it pays above its minimum.
@@ -84,20 +89,47 @@ These hold for any rates that Python gives, and any rules file:
 - A benefit is only reduced by an earlier one that's awarded on the same day. It's reduced until it
   reaches its minimum, or the earlier income is used up.
 - Raising a minimum never lowers a day's total.
-- Every monthly payment on either side is compared, and the parts of its difference add up to it.
-- A reduction only passes if its approved parts equal it to the krone, and no payment passes with
-  less than its approved parts promise. An approval only covers its own change, direction and
-  benefits, up to its limit. If none allows lowering a benefit, any fall in it fails.
+
+The comparison:
+
+- Every monthly payment on either side is compared, once. The old amount is Python's, and the new
+  one is the sum of the timeline's days in that month.
+- Each is judged by its own benefit, its own month's days and the given list of approvals.
+- The parts of a difference add up to it. Each change's part is just that change's step in the
+  model, and the rest is unexplained.
+- The model's steps are the formulas in src/described.stet, which restate "What changes" above.
+  Deducting once never lowers a payment. The new precedence is worth nothing if it's the old one,
+  and so are minimums that are all 0.
+- A payment is `same` or `approved` exactly when neither side departs from the model, and each
+  change that moves it has an approval for that benefit and direction, whose limit is enough.
+- Any other payment fails exactly when it fell, or has a loss that's unexplained or isn't approved.
+  So a reduction only passes if its approved parts equal it to the krone, and if no approval allows
+  lowering a benefit, any fall in it fails.
+
+The command:
+
+- Once the options are accepted, it exits with 0 only if every case in the file was examined, with
+  the given rules and approvals, and no payment failed. It exits with 1 only if one did.
+
+The proofs begin with what was read from the files and from Python, and end with the figures that
+are handed to src/report.stet.
+
+## What's checked on every run
+
+- The range and the number of Python's rates, and that it pays no benefit twice in a month.
+- That the model begins at Python's payment, and ends at the timeline's. A disagreement is reported
+  as unexplained.
 
 ## What's only tested
 
-- The Python module, and putting its rates on the right days. The range and the number of its rates
-  are checked on every call.
-- Adding segments up into months, and the model that says what each change is worth. Every run
-  checks these against each other and against Python, and reports a disagreement as unexplained.
-- That an approval does cover all that it should, and that each comparison is given the right
-  benefit and list.
-- Reading the files, printing the report and the exit code.
+- The Python module, and src/old_system.py, which passes awards to it and its answers back.
+- That the model's formulas mean what "What changes" says. On generated cases, the shortcut is
+  compared with Python, and dated offsets with Python when it's given a day at a time. The new
+  precedence is compared with the old one under swapped names, and the last two steps with the
+  timeline, without and with minimums.
+- Reading the options and the files, and which errors exit with 2 and which with 3.
+- Printing the report. Generated reports are read back, to check that each month's figure is the sum
+  of the printed days, and that each verdict follows from the lines below it.
 
 The scripts in test/ run the built program. slow/longest_case.sh, with `PROGRAM=tmp/main`, runs five
 benefits from 2024 to 9999, which takes about a minute and 550 MB.
