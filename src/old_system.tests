@@ -1,3 +1,4 @@
+import sim
 import ./helpers { award, month }
 
 fn rates_refusal(award: Award) -> Text {
@@ -46,4 +47,20 @@ test "an exception while Python works out the payments is passed on" {
   expect monthly_payments([award(:sickness, "2023-12-31", "2024-01-01")]) fails OldSystemError {
     ..,
   }
+}
+
+// A call of foreign code panics if its process dies, or if its answer has the wrong type.
+type DyingPython {}
+
+DyingPython is OldSystem {
+  fn daily_rates(self, _award: Award) -> OldSystem.daily_rates { panic("Python died") }
+  fn monthly_payments(self, _awards: [Award]) -> OldSystem.monthly_payments { panic("Python died") }
+}
+
+test "if Python dies in either call, that's the old module's failure"
+    with OldSystem = DyingPython {} {
+  sim.allow_panics(2)
+  one = award(:sickness, "2026-03-01", "2026-03-02")
+  expect daily_rates(one) fails OldSystemError { .. }
+  expect monthly_payments([one]) fails OldSystemError { .. }
 }
