@@ -9,6 +9,7 @@ import system
 import ./approvals { ApprovalFile }
 import ./cases { CaseFile }
 import ./comparison { Outcome }
+import ./old_system { OldSystem }
 import ./report
 import ./rules { Rules }
 
@@ -29,6 +30,10 @@ data Failure { exit_code: u8, message: Text }
 const comparison_failed: u8 = 1
 const bad_input: u8 = 2
 const could_not_finish: u8 = 3
+
+// A call of Python panics if Python dies, so each one has to be made where that can be caught.
+claim before OldSystem.daily_rates(_) inside old_system.contained { true }
+claim before OldSystem.monthly_payments(_) inside old_system.contained { true }
 
 fn read<T: Json + Owned>(file: cli.File) -> T {
   source = io.read(file.path()) catch e {

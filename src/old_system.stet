@@ -1,6 +1,7 @@
 // Calls the older Python module, legacy/monthly_benefits.py, and checks the shape of its answers.
 // old_system.py answers the port.
 import glue
+import tasks
 import time { YearMonth }
 import ./cases { Award, Benefit, Kroner }
 
@@ -23,6 +24,12 @@ pub port OldSystem {
 pub data OldSystemError { message: Text }
 
 const no_answer = "it gave no usable answer"
+
+// A call panics if Python's process dies, or if its answer has the wrong type. This turns that into
+// a failure. The runtime has logged the reason by then.
+fn contained<R: Copy + Owned>(call: concurrent fn() -> R) -> R {
+  tasks.isolated(call) catch _ { fail OldSystemError { message: no_answer } }
+}
 
 // Python was asked about this award, and this was its answer.
 pub spec fn gave_rates(award: Award, rates: [DailyRate]) -> Bool {
