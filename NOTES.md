@@ -31,5 +31,6 @@
 - A reduction also fails if it's smaller than the approved changes predict, since part of the
   difference is then unaccounted for.
 - A file with no cases, or a case with no awards, is refused. An empty list of approvals is allowed.
-- An answer from Python is refused if it has a daily rate above 1,000,000, a negative amount, the
-  wrong number of rates, or two payments of a benefit in one month.
+- An answer from Python is refused if it has a daily rate above 1,000,000, an amount that's negative
+  or isn't an integer, the wrong number of rates, or two payments of a benefit in one month. That
+  exits with 3 and names the case, as it does if Python raises an exception or its process dies.

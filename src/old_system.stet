@@ -41,7 +41,7 @@ pub fn daily_rates(award: Award) -> List<DailyRate> {
   claim if succeeds { result.size == award.day_count() }
   claim if succeeds { gave_rates(award, result) }
 
-  rates = match OldSystem.daily_rates(award) {
+  rates = match contained(() => OldSystem.daily_rates(award)) {
     :ok(answer) => answer
     :failed(error) => fail OldSystemError { message: error.message }
     :timed_out | :canceled | :malformed => fail OldSystemError { message: no_answer }
@@ -71,7 +71,7 @@ spec fn lists_just(by_month: MonthlyPayments, payments: [OldPayment]) -> Bool {
 pub fn monthly_payments(awards: [Award]) -> MonthlyPayments {
   claim if succeeds { gave_payments(awards, result) }
 
-  payments = match OldSystem.monthly_payments(awards) {
+  payments = match contained(() => OldSystem.monthly_payments(awards)) {
     :ok(answer) => answer
     :failed(error) => fail OldSystemError { message: error.message }
     :timed_out | :canceled | :malformed => fail OldSystemError { message: no_answer }
