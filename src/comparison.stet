@@ -24,7 +24,7 @@ spec fn has_row(rows: [Row], month: YearMonth, benefit: Benefit) -> Bool {
   any row in rows { row.month == month and row.benefit == benefit }
 }
 
-// There's a row for each payment that Python or the timeline lists, at those two amounts.
+// There's one row for each payment that Python or the timeline lists, at those two amounts.
 spec fn Outcome.compares(self, old_payments: MonthlyPayments) -> Bool {
   (every month: YearMonth {
     every benefit: Benefit {
@@ -32,6 +32,7 @@ spec fn Outcome.compares(self, old_payments: MonthlyPayments) -> Bool {
         == (old_payments.has((month, benefit)) or timeline.is_listed(@segments, month, benefit))
     }
   })
+    and @rows.all_distinct(row => (row.month, row.benefit))
     and every row in @rows {
       row.difference.old_amount == (old_payments.get((row.month, row.benefit)) else 0)
         and row.difference.new_amount == timeline.paid_in(@segments, row.month, row.benefit)
