@@ -22,6 +22,13 @@ pub fn Rules.entitlements(self, rates: Rates) -> List<Entitlement> {
     == @precedence.filter(rule => rates.get(rule.benefit) is not none)
   claim every one in result { rates.get(one.benefit) == one.rate }
 
+  // Whatever the rules file says, no awarded benefit is left out or paid twice.
+  claim every benefit: Benefit {
+    result.count(one => one.benefit == benefit) == if rates.get(benefit) is none { 0 } else { 1 }
+  }
+
+  prove every benefit: Benefit { @precedence.count(rule => rule.benefit == benefit) == 1 }
+
   @precedence.filter_map(rule => Entitlement {
     benefit: rule.benefit,
     rate: try rates.get(rule.benefit),
