@@ -81,7 +81,8 @@ runs that finish: it isn't proved that a run can't panic or run out of memory.
 The timeline:
 
 - A case is only accepted if no two awards of one benefit share a day.
-- Each day has just the benefits that are awarded on it, at the rates that Python gave for that day.
+- Each day has just the benefits that are awarded on it, once each, at the rates that Python gave
+  for that day.
 - Each day of a case is in exactly one segment, which has that day's benefits, rates and minimums.
 - The same income is never deducted twice: on any day, the offsets that are charged to a benefit
   come to no more than it pays above its minimum.
@@ -127,7 +128,8 @@ are handed to src/report.stet.
   compared with Python, and dated offsets with Python when it's given a day at a time. The new
   precedence is compared with the old one under swapped names, and the last two steps with the
   timeline, without and with minimums.
-- Reading the options and the files, and which errors exit with 2 and which with 3.
+- Reading the options and the files, and which errors exit with 2 and which with 3. That includes
+  Python's process dying.
 - Printing the report. Generated reports are read back, to check that each month's figure is the sum
   of the printed days, and that each verdict follows from the lines below it.
 
