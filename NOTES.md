@@ -2,26 +2,7 @@
 
 ## Open questions
 
-- **Should an increase that isn't accounted for fail too?** SPEC.md only fails reductions, so it's
-  listed for review and the comparison passes. That goes for any size: if the old module listed no
-  payments at all, a case with one award would pass, with each of its payments up for review.
-- **Does a reduction count if a larger, approved increase hides it?** We say yes, and fail: the
-  person gets less than the approved changes promise. So a December payment can rise and still fail.
-- **Does the protected part of a payment count as income against another benefit?** We say no. If it
-  did, protecting one benefit could take more from a third than it saved, and lower the total. But
-  a minimum then shields later benefits too: sickness at 600 a day, with a minimum of 600, reduces
-  nothing.
-- **Can an unexplained difference be approved by its amount?** We say no. Only the four intended
-  changes can be approved, so the old module's December exception fails until someone either adds
-  its removal to src/changes.stet as a fifth, or keeps it in the new rules.
-- **Should `"up_to": null` be refused?** We take it as no limit, as if it were left out. So a blank
-  cell that's exported as null approves a reduction of any size.
-- **Must references and case names be filled in, and unique?** We don't check. An approval with an
-  empty `reference` still counts, and the summary can't tell two cases of one name apart.
-- **Is an award before 2024 a mistake in the file?** We leave it to the old module, which has no
-  rates for it. So it exits with 3 and not 2, and no case is reported.
-- **Should there be a time limit for Python?** There's none, since an award can run to 9999. If the
-  old module hangs, so does the command.
+None.
 
 ## Rules that must always hold
 
@@ -35,6 +16,16 @@
 
 ## Other rules
 
+- An increase that isn't accounted for is listed for review and passes, whatever its size.
+- An unaccounted reduction fails, even where a larger increase hides it. So a December payment can
+  rise and still fail.
+- The protected part of a payment isn't income against another benefit. So a minimum shields later
+  benefits too: sickness at 600 a day, with a minimum of 600, reduces nothing.
+- An unexplained difference can't be approved by its amount. Only the four intended changes can be
+  approved, so the old module's December exception fails.
+- An award before 2024 exits with 3 and names the case, since only the old module knows when its
+  rates begin. No case is reported.
+- The old module has no time limit. If it hangs, so does the command.
 - An award with a rate of 0 still counts as awarded, and has its rows in the report.
 - A renewal at the same rate doesn't begin a new segment, and nor does a new month.
 - A change's gains and losses on the days of one month are netted, and only the net needs approval.

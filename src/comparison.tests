@@ -36,6 +36,13 @@ test "a payment that only one side makes is compared with nothing" {
   expect verdicts(outcome_of([award(:parental, "2026-11-01", "2026-11-30")])) == [:failed, :review]
 }
 
+test "an increase that nothing accounts for passes, however large" {
+  OldSystem.monthly_payments.answer_next(:ok([]))
+  outcome = outcome_of([award(:sickness, "2026-03-01", "2026-03-31")])
+  expect verdicts(outcome) == [:review] and outcome.rows[0].difference.new_amount == 31_000
+  expect passes([outcome])
+}
+
 test "outside December, a list that approves everything leaves nothing over" (
   first: DrawnAward,
   more: List<DrawnAward>,

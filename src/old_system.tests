@@ -64,3 +64,21 @@ test "if Python dies in either call, that's the old module's failure"
   expect daily_rates(one) fails OldSystemError { .. }
   expect monthly_payments([one]) fails OldSystemError { .. }
 }
+
+type SlowPython {}
+
+SlowPython is OldSystem {
+  fn daily_rates(self, _award: Award) -> OldSystem.daily_rates {
+    if tasks.sleep(1000h) == :woke { :ok([1]) } else { :timed_out }
+  }
+
+  fn monthly_payments(self, _awards: [Award]) -> OldSystem.monthly_payments {
+    if tasks.sleep(1000h) == :woke { :ok([]) } else { :timed_out }
+  }
+}
+
+test "Python has no time limit" with OldSystem = SlowPython {} {
+  one = award(:sickness, "2026-03-01", "2026-03-01")
+  expect daily_rates(one) == [1]
+  expect monthly_payments([one]).is_empty()
+}
