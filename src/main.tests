@@ -108,3 +108,138 @@ test "a comparison doesn't pass if its report is lost" with scenarios {
     expect process.stderr().contains("the output is incomplete")
   })
 }
+
+// In these files parental comes first, so that a March with both benefits has 24,800 less sickness.
+const parental_first = """
+  \{"precedence": [
+    \{"benefit": "parental", "daily_minimum": 0},
+    \{"benefit": "sickness", "daily_minimum": 0},
+    \{"benefit": "unemployment", "daily_minimum": 0},
+    \{"benefit": "work_assessment", "daily_minimum": 0},
+    \{"benefit": "disability", "daily_minimum": 0}
+  ]}
+  """
+
+fn award_json(benefit: Str, from: Str, to: Str) -> Text {
+  json.object()
+    .put("benefit", benefit)
+    .put("from", from)
+    .put("to", to)
+    .put("yearly_income", 365_000)
+    .finish()
+}
+
+fn case_json(name: Str, awards: [Text]) -> Text {
+  `{"name": ` + json.quote(name) + `, "awards": [` + awards.join(", ") + "]}"
+}
+
+fn both_in_march(name: Str) -> Text {
+  case_json(name, ["sickness", "parental"].map(one => award_json(one, "2026-03-01", "2026-03-31")))
+}
+
+fn sick_for_ten_days(name: Str) -> Text {
+  case_json(name, [award_json("sickness", "2026-03-01", "2026-03-10")])
+}
+
+const raises_parental =
+  `{"reference": "V-1", "change": "new_precedence", "may": "raise", "benefits": ["parental"]}`
+
+fn lowers_sickness(reference: Str, up_to: Str? = none) -> Text {
+  limit = if up_to is some(written) { `, "up_to": ` + written } else { "" }
+  `{"reference": `
+    + json.quote(reference)
+    + `, "change": "new_precedence", "may": "lower", "benefits": ["sickness"]`
+    + limit
+    + "}"
+}
+
+// The list of approvals is `raises_parental`, and then these.
+fn run_with(listed_cases: [Text], more_approvals: [Text]) -> CommandResult {
+  write_file("cases", `{"cases": [` + listed_cases.join(", ") + "]}")
+  write_file("rules", parental_first)
+  write_file(
+    "approved",
+    `{"approved": [` + raises_parental + ", " + more_approvals.join(", ") + "]}",
+  )
+  run_comparison()
+}
+
+fn refused(message: Str) -> CommandResult {
+  CommandResult { exit_code: 2, stderr: "benefit-periods: {message}\n" }
+}
+
+test "a blank limit is refused" with scenarios {
+  with_examples(() => {
+    expect run_with([both_in_march("Kari")], [lowers_sickness("V-2", up_to: "null")])
+      == refused(`approved: "approved[1].up_to": is null`)
+  })
+}
+
+const karis_timeline = """
+  == Kari
+
+  From        To          Days  Benefit    Rate  Paid   Total  Offsets a day
+  2026-03-01  2026-03-31    31  parental    800   800  24,800
+                                sickness  1,000   200   6,200  800 for parental
+  """
+
+test "a limit that's left out is no limit, and approvals may share a reference" with scenarios {
+  with_examples(() => {
+    expect run_with([both_in_march("Kari")], [lowers_sickness("V-1")]) == CommandResult {
+      stdout: """
+        {karis_timeline}
+
+        Month    Benefit      Old     New  Difference  Verdict
+        2026-03  sickness  31,000   6,200     -24,800  approved
+                                              -24,800    new_precedence, approved by V-1
+        2026-03  parental       0  24,800     +24,800  approved
+                                              +24,800    new_precedence, approved by V-1
+
+        The comparison passed. Monthly payments: 0 same, 2 approved, 0 review, 0 failed.
+
+        """,
+    }
+  })
+}
+
+test "a limit of 0 covers nothing, and Kari isn't kari" with scenarios {
+  with_examples(() => {
+    ran = run_with(
+      [both_in_march("Kari"), sick_for_ten_days("kari")],
+      [lowers_sickness("V-2", up_to: "0")],
+    )
+    expect ran == CommandResult {
+      exit_code: 1,
+      stdout: """
+        {karis_timeline}
+
+        Month    Benefit      Old     New  Difference  Verdict
+        2026-03  sickness  31,000   6,200     -24,800  FAILED
+                                              -24,800    NOT APPROVED: new_precedence
+        2026-03  parental       0  24,800     +24,800  approved
+                                              +24,800    new_precedence, approved by V-1
+
+        == kari
+
+        From        To          Days  Benefit    Rate   Paid   Total  Offsets a day
+        2026-03-01  2026-03-10    10  sickness  1,000  1,000  10,000
+
+        Month    Benefit      Old     New  Difference  Verdict
+        2026-03  sickness  10,000  10,000           0  same
+
+        FAILED: 2026-03 sickness: Kari
+        The comparison FAILED. Monthly payments: 1 same, 1 approved, 0 review, 1 failed.
+
+        """,
+    }
+  })
+}
+
+test "an award before 2024 is the old module's failure, and its case is named" with scenarios {
+  with_examples(() => {
+    early = case_json("Ola", [award_json("sickness", "2023-12-31", "2024-01-05")])
+    ran = run_with([both_in_march("Kari"), early], [lowers_sickness("V-2")])
+    expect ran.exit_code == 3 and ran.stdout == ""
+    expect ran.stderr.starts_with("benefit-periods: Ola: the old module failed: ")
+  })
+}
