@@ -1,3 +1,5 @@
+import json
+
 fn lowering(reference: Str, up_to: Kroner?) -> Approval {
   Approval { reference, change: :new_precedence, may: :lower, benefits: [:unemployment], up_to }
 }
@@ -23,4 +25,26 @@ test "a limit covers up to its last krone" {
 test "limits don't add up, and the first of equals is named" {
   listed = [lowering("A", 300), lowering("B", 400), lowering("C", 400)]
   expect cover_of(listed, -700) == Cover { reference: "B", amount: -400 }
+}
+
+// An approvals file whose one approval ends with these fields.
+fn file_with(fields: Str) -> Text {
+  `{"approved":[{"change":"new_precedence","may":"lower","benefits":["unemployment"],`
+    + fields
+    + "}]}"
+}
+
+test "whatever is written as a limit is kept as that number of kroner, or refused" (
+  limit: json.Sample,
+) {
+  written = limit.tree().json()
+  kroner = written.parse_digits(10)
+  found = json.decode_strict<ApprovalFile>(
+    file_with(`"reference":"A","up_to":` + written)
+  ) catch e {
+    expect kroner is none and e.path.starts_with("approved[0].up_to")
+    return
+  }
+
+  expect kroner is not none and found.approved == [lowering("A", kroner)]
 }
