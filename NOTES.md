@@ -13,6 +13,7 @@ None.
 5. A protected minimum never leaves a person with less in total.
 6. Any reduction that the approved changes don't fully account for fails the comparison.
 7. The daily rates are the old module's, unchanged.
+8. An approval has no limit only if its `up_to` was left out.
 
 ## Other rules
 

@@ -45,7 +45,8 @@ Amounts are whole kroner, and every calendar day is paid. The benefits are `sick
 - **Rules** list each benefit once, in order of `precedence`, with its `daily_minimum`.
 - **Approvals** have a `reference`, a `change`, the `benefits` that it applies to, and whether it
   `may` `raise` or `lower` them. `up_to` limits that for each benefit in each month of a case, and
-  without it there's no limit. Limits don't add up: the approval that covers the most counts.
+  without it there's no limit. An `up_to` of 0 covers nothing, and `null` is an error. Limits don't
+  add up: the approval that covers the most counts.
 
 ## What changes
 

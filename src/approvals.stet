@@ -15,6 +15,9 @@ pub data Approval {
   up_to: Kroner?,
 }
 
+// An empty cell is exported as null, which mustn't pass for "no limit".
+pub Approval is Json { null_is_none = false }
+
 pub data ApprovalFile { approved: List<Approval> }
 
 pub ApprovalFile is Json

@@ -34,11 +34,18 @@ fn file_with(fields: Str) -> Text {
     + "}]}"
 }
 
+// std/json also reads an integer in quotes, from 2^53 up.
+fn kroner_in(written: Str) -> Kroner? {
+  quoted = json.unquote(written) else return Kroner.of(try written.to_int())
+  number = try quoted.parse_digits(10)
+  if number >= 1 << 53 and quoted == "{number}" { number } else { none }
+}
+
 test "whatever is written as a limit is kept as that number of kroner, or refused" (
   limit: json.Sample,
 ) {
   written = limit.tree().json()
-  kroner = written.parse_digits(10)
+  kroner = kroner_in(written)
   found = json.decode_strict<ApprovalFile>(
     file_with(`"reference":"A","up_to":` + written)
   ) catch e {
@@ -47,4 +54,9 @@ test "whatever is written as a limit is kept as that number of kroner, or refuse
   }
 
   expect kroner is not none and found.approved == [lowering("A", kroner)]
+}
+
+test "a huge limit in quotes is still a limit" {
+  source = file_with(`"reference":"A","up_to":"9222036854775807"`)
+  expect json.decode_strict<ApprovalFile>(source).approved == [lowering("A", 9222036854775807)]
 }
