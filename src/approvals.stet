@@ -5,6 +5,14 @@ import ./changes { Change }
 
 pub type Direction = raise | lower
 
+// Names the decision behind an approval.
+pub type Reference = Text where not prints_as_blank(it), "can't be blank"
+
+// The report's tables leave out these marks of text direction.
+fn prints_as_blank(text: Str) -> Bool {
+  text.chars.all(c => c is '\u{200e}' | '\u{200f}' | '\u{61c}' or "{c}".is_blank())
+}
+
 // Lets a change move these benefits' payments one way. `up_to` limits that for each benefit in each
 // month of a case.
 pub data Approval {
@@ -44,7 +52,7 @@ pub fn Approval.covers(self, change: Change, benefit: Benefit, effect: Movement)
 }
 
 // The part of an effect that's approved, with the effect's sign.
-pub data Cover { reference: Text, amount: Movement }
+pub data Cover { reference: Reference, amount: Movement }
 
 // Limits don't add up: only the approval that covers the most counts, and the first of equals.
 pub fn best_cover(

@@ -1,6 +1,6 @@
 // These tests read the printed report back, since no claim says what it prints.
 import time { YearMonth }
-import ./approvals { Approval, Direction }
+import ./approvals { Approval, Direction, Reference }
 import ./cases { Benefit, Case, Kroner }
 import ./changes { Change }
 import ./helpers { DrawnAward, DrawnRules, date, drawn_awards, month }
@@ -138,4 +138,14 @@ test "a new calculation that strays from the model is named as the cause" {
   part = Part { cause: :new_calculation, amount: -1, cover: none }
   expect reasons(part)
     == [(-1, "UNEXPLAINED: the new calculation departs from the intended changes")]
+}
+
+// A table changes or leaves out some characters, so this tries each one that Unicode has.
+test "a reference is refused just if it's blank, as it's written or as it's printed" {
+  for code in 0..=0x10ffff {
+    c = Char.of(u32(code)) else continue
+    written = " {c}"
+    printed = unicode.format_table([[written]], [])
+    expect (Reference.of(written) is none) == (written.is_blank() or printed.is_blank())
+  }
 }
