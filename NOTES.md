@@ -14,6 +14,7 @@ None.
 6. Any reduction that the approved changes don't fully account for fails the comparison.
 7. The daily rates are the old module's, unchanged.
 8. An approval has no limit only if its `up_to` was left out.
+9. Every approved amount in a report names a reference that isn't blank.
 
 ## Other rules
 
@@ -31,6 +32,9 @@ None.
 - A renewal at the same rate doesn't begin a new segment, and nor does a new month.
 - A change's gains and losses on the days of one month are netted, and only the net needs approval.
 - If `--rules` or `--approved` is given twice, only the last file is read.
+- Text is blank if it's empty or only white space, which includes Unicode's spaces and the zero-width
+  ones. In a reference, so are the direction marks U+200E, U+200F and U+061C, since the report leaves
+  them out. A blank reference is refused even if no case needs its approval.
 - Of two approvals that cover the same amount, the report names the first.
 - If only one calculation lists a monthly payment, the other is taken to pay 0.
 - A reduction also fails if it's smaller than the approved changes predict, since part of the

@@ -46,7 +46,8 @@ Amounts are whole kroner, and every calendar day is paid. The benefits are `sick
 - **Approvals** have a `reference`, a `change`, the `benefits` that it applies to, and whether it
   `may` `raise` or `lower` them. `up_to` limits that for each benefit in each month of a case, and
   without it there's no limit. An `up_to` of 0 covers nothing, and `null` is an error. Limits don't
-  add up: the approval that covers the most counts.
+  add up: the approval that covers the most counts. A reference can't be blank, but approvals may
+  share one.
 
 ## What changes
 

@@ -16,7 +16,7 @@ fn prints_as_blank(text: Str) -> Bool {
 // Lets a change move these benefits' payments one way. `up_to` limits that for each benefit in each
 // month of a case.
 pub data Approval {
-  reference: Text,
+  reference: Reference,
   change: Change,
   may: Direction,
   benefits: List<Benefit>,
