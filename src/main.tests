@@ -262,3 +262,22 @@ test "a blank reference is refused even if no case needs its approval" with scen
       == refused(`approved: "approved[2].reference": can't be blank`)
   })
 }
+
+test "a blank name is refused" with scenarios {
+  with_examples(() => {
+    for blank in ["", " ", "\t\r\n", "\u{a0}\u{3000}", "\u{200b}"] {
+      expect run_with([both_in_march("Kari"), sick_for_ten_days(blank)], [lowers_sickness("V-2")])
+        == refused(`cases: "cases[1].name": can't be blank`)
+    }
+  })
+}
+
+test "two cases with one name are refused, wherever they are" with scenarios {
+  with_examples(() => {
+    for name in ["Kari", "Åse \"Mor\" Ødegård"] {
+      listed = [both_in_march(name), sick_for_ten_days("Ola"), sick_for_ten_days(name)]
+      expect run_with(listed, [lowers_sickness("V-2")])
+        == refused("cases: two cases have the name \"{name}\"")
+    }
+  })
+}
