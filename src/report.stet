@@ -8,6 +8,10 @@ import ./offsets { Settlement }
 import ./timeline { Segment }
 
 pub fn text(outcomes: [Outcome]) -> Text {
+  // A finding is traced to its case by name.
+  proved require every outcome in outcomes { not outcome.name.is_blank() }
+  proved require outcomes.all_distinct(outcome => outcome.name)
+
   var output = ""
   for outcome in outcomes {
     output.add("== {printf.replace_control_chars(outcome.name)}\n\n")
