@@ -15,6 +15,7 @@ None.
 7. The daily rates are the old module's, unchanged.
 8. An approval has no limit only if its `up_to` was left out.
 9. Every approved amount in a report names a reference that isn't blank.
+10. Every finding in a report names exactly one case.
 
 ## Other rules
 
@@ -35,6 +36,8 @@ None.
 - Text is blank if it's empty or only white space, which includes Unicode's spaces and the zero-width
   ones. In a reference, so are the direction marks U+200E, U+200F and U+061C, since the report leaves
   them out. A blank reference is refused even if no case needs its approval.
+- Two names are the same only if they're exactly equal, so "Kari", "kari" and "Kari " all differ. If
+  several names are repeated, the message gives the first that comes again.
 - Of two approvals that cover the same amount, the report names the first.
 - If only one calculation lists a monthly payment, the other is taken to pay 0.
 - A reduction also fails if it's smaller than the approved changes predict, since part of the

@@ -42,6 +42,7 @@ Amounts are whole kroner, and every calendar day is paid. The benefits are `sick
 - **Cases** have a `name` and `awards`. An award has a `benefit`, the days `from` and `to` (both
   paid), a `yearly_income`, and a `degree` in percent, which is 100 if it's left out. Two awards of
   one benefit can't share a day. The old module's rates begin in 2024, and its latest never expire.
+  A name can't be blank, and no two cases can have the same one.
 - **Rules** list each benefit once, in order of `precedence`, with its `daily_minimum`.
 - **Approvals** have a `reference`, a `change`, the `benefits` that it applies to, and whether it
   `may` `raise` or `lower` them. `up_to` limits that for each benefit in each month of a case, and

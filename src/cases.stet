@@ -23,13 +23,39 @@ pub fn Award.day_count(self) -> Int { @to.day_number() - @from.day_number() + 1 
 
 pub type Awards = List<Award> where not it.is_empty(), "a case needs at least one award"
 
-pub data Case { name: Text, awards: Awards }
+pub type Name = Text where not it.is_blank(), "can't be blank"
+
+pub data Case { name: Name, awards: Awards }
   where not repeats_a_benefit(awards), "two awards of the same benefit share a day"
 
 // A comparison of nothing would pass, so an empty list is refused.
 pub data CaseFile { cases: List<Case> } where not cases.is_empty(), "there are no cases"
 
 pub CaseFile is Json
+
+// Returns the first name that an earlier case has too. A `where` couldn't say which name it was.
+pub fn CaseFile.repeated_name(self) -> Text? {
+  claim (result is none) == @cases.all_distinct(one => one.name)
+  claim if result is some(name) {
+    any later in 0..@cases.size {
+      @cases[later].name == name and any earlier in 0..later { @cases[earlier].name == name }
+    }
+  }
+
+  var seen = Set<Text>()
+  for at, one in @cases {
+    invariant every name: Text {
+      seen.has(name) == any done in 0..at { @cases[done].name == name }
+    }
+
+    invariant @cases[..at].all_distinct(done => done.name)
+
+    if seen.has(one.name) { return one.name }
+    seen.add(one.name)
+  }
+
+  none
+}
 
 pub spec fn Award.has_day(self, day: Int) -> Bool { @from.day_number() <= day <= @to.day_number() }
 

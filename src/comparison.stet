@@ -2,7 +2,7 @@
 import time { YearMonth }
 import ./approvals { Approval }
 import ./calendar { Calendar }
-import ./cases { Benefit, Case, Kroner }
+import ./cases { Benefit, Case, Kroner, Name }
 import ./changes { Stages }
 import ./difference { Difference }
 import ./old_system { MonthlyPayments }
@@ -10,7 +10,7 @@ import ./rules { Rules }
 import ./timeline { Segment }
 
 pub data Row { month: YearMonth, benefit: Benefit, difference: Difference }
-pub data Outcome { name: Text, segments: List<Segment>, rows: List<Row> }
+pub data Outcome { name: Name, segments: List<Segment>, rows: List<Row> }
 
 // The row is judged by its own benefit, its own month's days, and this list of approvals.
 spec fn Row.is_judged(self, days: Calendar, new_rules: Rules, listed: [Approval]) -> Bool {

@@ -72,11 +72,20 @@ fn run(options: Options) -> Bool {
   }
 
   case_file = read<CaseFile>(options.cases)
+  if case_file.repeated_name() is some(name) {
+    fail Failure {
+      exit_code: bad_input,
+      message: "{options.cases}: two cases have the name \"{name}\"",
+    }
+  }
+
   new_rules = read<Rules>(options.rules)
   approval_file = read<ApprovalFile>(options.approved)
   var outcomes = List<Outcome>()
   for at, one in case_file.cases {
     invariant every done in case_file.cases[..at] { comparison.examine(done) returned _ }
+    invariant outcomes.size == at
+    invariant every done in 0..at { outcomes[done].name == case_file.cases[done].name }
 
     outcome = comparison.examine(one, new_rules, approval_file.approved) catch e {
       fail Failure {
