@@ -281,3 +281,19 @@ test "two cases with one name are refused, wherever they are" with scenarios {
     }
   })
 }
+
+test "findings tell cases apart even if their names print alike" with scenarios {
+  with_examples(() => {
+    listed = [both_in_march("Kari\n"), sick_for_ten_days("Ola"), both_in_march("Kari\t")]
+    ran = run_with(listed, [lowers_sickness("V-2", up_to: "0")])
+    expect ran.exit_code == 1
+    expect ran.stdout.lines().filter(line => line.starts_with("==") or line.starts_with("FAILED"))
+      == [
+        "== case 1: Kari\u{fffd}",
+        "== case 2: Ola",
+        "== case 3: Kari\u{fffd}",
+        "FAILED: 2026-03 sickness: case 1: Kari\u{fffd}",
+        "FAILED: 2026-03 sickness: case 3: Kari\u{fffd}",
+      ]
+  })
+}
