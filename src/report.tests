@@ -1,9 +1,9 @@
 // These tests read the printed report back, since no claim says what it prints.
 import time { YearMonth }
 import ./approvals { Approval, Direction, Reference }
-import ./cases { Benefit, Case, Kroner }
+import ./cases { Benefit, Case, Kroner, Name }
 import ./changes { Change }
-import ./helpers { DrawnAward, DrawnRules, date, drawn_awards, month }
+import ./helpers { DrawnAward, DrawnRules, award, date, drawn_awards, month, sample_rules }
 import ./old_system { MonthlyPayments }
 
 type Limit = Int where 0 <= it <= 5_000
@@ -147,5 +147,34 @@ test "a reference is refused just if it's blank, as it's written or as it's prin
     written = " {c}"
     printed = unicode.format_table([[written]], [])
     expect (Reference.of(written) is none) == (written.is_blank() or printed.is_blank())
+  }
+}
+
+// There are few of these, so that names often print alike, or look like a case's number.
+table NamePiece | written: Str {
+  letter        | "K"
+  tab           | "\t"
+  line_break    | "\n"
+  mark          | "\u{200e}"
+  replacement   | "\u{fffd}"
+  number        | "case 1: "
+}
+
+test "each finding names its own case's heading, and no other" (
+  drawn: List<(NamePiece, NamePiece)>,
+) {
+  names = Set.of(drawn.filter_map(((start, end)) => Name.of(start.written + end.written))).keys()
+  awards = [
+    award(:sickness, "2026-03-01", "2026-03-01", degree: 50),
+    award(:parental, "2026-03-02", "2026-03-02"),
+  ]
+  with_one_finding = comparison.examine(Case { name: "Kari", awards }, sample_rules(), [])
+  printed = text(names.map(name => Outcome { ..with_one_finding, name }))
+  headings = printed.lines().filter_map(line => line.strip_prefix("== "))
+  findings = printed.lines().filter_map(line => line.strip_prefix("review: 2026-03 parental: "))
+  expect findings == headings and headings.size == names.size
+  for at, finding in findings {
+    expect headings.count(heading => heading == finding) == 1
+    expect finding.ends_with(printf.replace_control_chars(names[at]))
   }
 }
