@@ -38,6 +38,8 @@ None.
   them out. A blank reference is refused even if no case needs its approval.
 - Two names are the same only if they're exactly equal, so "Kari", "kari" and "Kari " all differ. If
   several names are repeated, the message gives the first that comes again.
+- A control character in a name is printed as U+FFFD. If that makes two names print alike, every case
+  in the report gets its place in the file before its name, as in "case 2: Ola".
 - Of two approvals that cover the same amount, the report names the first.
 - If only one calculation lists a monthly payment, the other is taken to pay 0.
 - A reduction also fails if it's smaller than the approved changes predict, since part of the

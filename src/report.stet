@@ -12,14 +12,23 @@ pub fn text(outcomes: [Outcome]) -> Text {
   proved require every outcome in outcomes { not outcome.name.is_blank() }
   proved require outcomes.all_distinct(outcome => outcome.name)
 
+  names = printed_names(outcomes)
   var output = ""
-  for outcome in outcomes {
-    output.add("== {printf.replace_control_chars(outcome.name)}\n\n")
+  for at, outcome in outcomes {
+    output.add("== {names[at]}\n\n")
     output.add(timeline_table(outcome.segments) + "\n")
     output.add(comparison_table(outcome.rows) + "\n")
   }
 
-  output + summary(outcomes)
+  output + summary(outcomes, names)
+}
+
+// Different names print alike if they only differ in their control characters. Then all the cases
+// are numbered, since a number on just those could make them look like yet another.
+fn printed_names(outcomes: [Outcome]) -> List<Text> {
+  names = outcomes.map(outcome => printf.replace_control_chars(outcome.name))
+  if Set.of(names).size == names.size { return names }
+  List.filled_by(names.size, at => "case {at + 1}: {names[at]}")
 }
 
 fn timeline_table(segments: [Segment]) -> Text {
@@ -122,15 +131,13 @@ fn signed(amount: Int) -> Text {
   if amount > 0 { "+{amount.with_commas()}" } else { amount.with_commas() }
 }
 
-fn summary(outcomes: [Outcome]) -> Text {
+fn summary(outcomes: [Outcome], names: [Text]) -> Text {
   var output = ""
-  for outcome in outcomes {
+  for at, outcome in outcomes {
     for row in outcome.rows {
       verdict = row.difference.verdict()
       if verdict is :failed | :review {
-        output.add(
-          "{verdict.label}: {row.month} {row.benefit.name}: {printf.replace_control_chars(outcome.name)}\n"
-        )
+        output.add("{verdict.label}: {row.month} {row.benefit.name}: {names[at]}\n")
       }
     }
   }
