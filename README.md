@@ -114,12 +114,16 @@ The command:
 
 - Once the options are accepted, it exits with 0 only if every case in the file was examined, with
   the given rules and approvals, and no payment failed. It exits with 1 only if one did.
+- A report is only made of cases whose names are all different, and not blank. The search for a
+  repeated name only gives one that two cases really have.
 
-The proofs begin with what was read from the files and from Python, and end with the figures that
-are handed to src/report.stet.
+The proofs begin with what was read from the files and from Python, and end with the figures and
+names that are handed to src/report.stet.
 
 ## What's checked on every run
 
+- That no name or reference is blank, as the files are read. An approved amount can only hold a
+  reference that has passed that check.
 - The range and the number of Python's rates, and that it pays no benefit twice in a month.
 - That the model begins at Python's payment, and ends at the timeline's. A disagreement is reported
   as unexplained.
@@ -133,8 +137,12 @@ are handed to src/report.stet.
   timeline, without and with minimums.
 - Reading the options and the files, and which errors exit with 2 and which with 3. That includes
   Python's process dying.
+- That an approval has no limit only if its `up_to` was left out. Generated JSON values are tried as
+  limits.
 - Printing the report. Generated reports are read back, to check that each month's figure is the sum
-  of the printed days, and that each verdict follows from the lines below it.
+  of the printed days, that each verdict follows from the lines below it, and that each finding
+  names just its own case, even if names print alike. The check for a blank reference is compared
+  with what a table prints, for every character.
 
 The scripts in test/ run the built program. slow/longest_case.sh, with `PROGRAM=tmp/main`, runs five
 benefits from 2024 to 9999, which takes about a minute and 550 MB.
