@@ -33,13 +33,13 @@ None.
 - A renewal at the same rate doesn't begin a new segment, and nor does a new month.
 - A change's gains and losses on the days of one month are netted, and only the net needs approval.
 - If `--rules` or `--approved` is given twice, only the last file is read.
-- Text is blank if it's empty or only white space, which includes Unicode's spaces and the zero-width
-  ones. In a reference, so are the direction marks U+200E, U+200F and U+061C, since the report leaves
-  them out. A blank reference is refused even if no case needs its approval.
+- Text is blank if it's empty or only white space, which includes Unicode's spaces and the
+  zero-width ones. In a reference, the direction marks U+200E, U+200F and U+061C count too, since
+  the report leaves them out. A blank reference is refused even if no case needs its approval.
 - Two names are the same only if they're exactly equal, so "Kari", "kari" and "Kari " all differ. If
   several names are repeated, the message gives the first that comes again.
-- A control character in a name is printed as U+FFFD. If that makes two names print alike, every case
-  in the report gets its place in the file before its name, as in "case 2: Ola".
+- A control character in a name is printed as U+FFFD. If that makes two names print alike, every
+  case in the report gets its place in the file before its name, as in "case 2: Ola".
 - Of two approvals that cover the same amount, the report names the first.
 - If only one calculation lists a monthly payment, the other is taken to pay 0.
 - A reduction also fails if it's smaller than the approved changes predict, since part of the
