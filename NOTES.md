@@ -16,6 +16,9 @@ None.
 8. An approval has no limit only if its `up_to` was left out.
 9. Every approved amount in a report names a reference that isn't blank.
 10. Every finding in a report names exactly one case.
+11. An amendment never changes what's paid for a day before it begins.
+12. An amendment that protects running benefits never lowers the minimum of one that's running.
+13. An approval never covers anything outside its months.
 
 ## Other rules
 
@@ -29,9 +32,21 @@ None.
 - An award before 2024 exits with 3 and names the case, since only the old module knows when its
   rates begin. No case is reported.
 - The old module has no time limit. If it hangs, so does the command.
-- An award with a rate of 0 still counts as awarded, and has its rows in the report.
-- A renewal at the same rate doesn't begin a new segment, and nor does a new month.
-- A change's gains and losses on the days of one month are netted, and only the net needs approval.
+- An award with a rate of 0 still counts as awarded, has its rows in the report, and keeps a benefit
+  running.
+- A renewal at the same rate doesn't begin a new segment, and nor does a new month. An amendment
+  always does, even if no payment changes or no benefit is awarded.
+- A change's gains and losses on the days of one month are netted, even across an amendment, and
+  only the net needs approval.
+- A benefit is only running if the case itself awards it on the day before. So nothing is kept from
+  an amendment that begins on a case's first day, or earlier.
+- What's kept is the minimum, and not the payment. So a benefit whose rate was below its minimum
+  keeps all of that minimum when it's renewed at a higher rate.
+- If there are any amendments, every timeline has the column `Rules`, even one that none of them
+  reaches. A row only says "down to the kept minimum" if that's higher than the rules in force give.
+- Outside its months, an approval is as if it weren't listed, so the report doesn't name it there.
+- Amendments and approvals are checked even if no case reaches their dates. If several days have two
+  amendments, the message gives the earliest.
 - If `--rules` or `--approved` is given twice, only the last file is read.
 - Text is blank if it's empty or only white space, which includes Unicode's spaces and the
   zero-width ones. In a reference, the direction marks U+200E, U+200F and U+061C count too, since
