@@ -12,11 +12,12 @@ import ./timeline { Segment }
 pub data Row { month: YearMonth, benefit: Benefit, difference: Difference }
 pub data Outcome { name: Name, segments: List<Segment>, rows: List<Row> }
 
-// The row is judged by its own benefit, its own month's days, and this list of approvals.
+// The row is judged by its own benefit, its own month and that month's days, and this list of
+// approvals.
 spec fn Row.is_judged(self, days: Calendar, new_rules: Rules, listed: [Approval]) -> Bool {
   any model: Stages {
     model.are_as_described(days.days_in(@month), @benefit, new_rules)
-      and @difference.follows(@benefit, model, listed)
+      and @difference.follows(@month, @benefit, model, listed)
   }
 }
 
@@ -124,7 +125,7 @@ fn compare(
     rows.push(Row {
       month,
       benefit,
-      difference: Difference(benefit, old_amount, new_amount, model, listed),
+      difference: Difference(month, benefit, old_amount, new_amount, model, listed),
     })
   }
 

@@ -1,4 +1,5 @@
 // Splits the difference in one benefit's monthly payment by cause, and decides whether it passes.
+import time { YearMonth }
 import ./approvals { Approval, Cover, Movement, best_cover }
 import ./cases { Benefit, Kroner }
 import ./changes { Change, Stages }
@@ -26,8 +27,14 @@ pub type Difference {
   claim every part in @parts { part.cover is none or part.cause is :intended(_) }
 
 // Each cause has one part, which is just its own step on the way from the old amount to the new. A
-// change's part is covered by the best approval that there is for it and this benefit.
-pub spec fn Difference.follows(self, benefit: Benefit, model: Stages, listed: [Approval]) -> Bool {
+// change's part is covered by the best approval that there is for it, this month and this benefit.
+pub spec fn Difference.follows(
+  self,
+  month: YearMonth,
+  benefit: Benefit,
+  model: Stages,
+  listed: [Approval],
+) -> Bool {
   causes: [Cause] = [
     :old_module,
     :intended(:dated_offsets),
@@ -40,13 +47,14 @@ pub spec fn Difference.follows(self, benefit: Benefit, model: Stages, listed: [A
     match part.cause {
       :old_module => part.amount == model.shortcut - @old_amount
       :intended(change) => part.amount == model.effect_of(change)
-        and part.cover == best_cover(listed, change, benefit, part.amount)
+        and part.cover == best_cover(listed, change, month, benefit, part.amount)
       :new_calculation => part.amount == @new_amount - model.after_all()
     }
   }
 }
 
 pub fn Difference.new(
+  month: YearMonth,
   benefit: Benefit,
   old_amount: Kroner,
   new_amount: Kroner,
@@ -54,7 +62,7 @@ pub fn Difference.new(
   listed: [Approval],
 ) -> Difference {
   claim result.old_amount == old_amount and result.new_amount == new_amount
-  claim result.follows(benefit, model, listed)
+  claim result.follows(month, benefit, model, listed)
 
   var parts: List<Part> = [
     Part { cause: :old_module, amount: model.shortcut - old_amount, cover: none },
@@ -65,7 +73,7 @@ pub fn Difference.new(
     parts.push(Part {
       cause: :intended(change),
       amount,
-      cover: best_cover(listed, change, benefit, amount),
+      cover: best_cover(listed, change, month, benefit, amount),
     })
 
     before = model.after[at]
@@ -106,8 +114,9 @@ pub fn Difference.verdict(self) -> Verdict {
   :review
 }
 
-// If nobody approved lowering a benefit, it can't fall by a single krone and pass.
+// If nobody approved lowering a benefit in a month, it can't fall by a single krone and pass.
 pub proof fn no_reduction_passes_without_approval(
+  month: YearMonth,
   benefit: Benefit,
   old_amount: Kroner,
   new_amount: Kroner,
@@ -115,14 +124,25 @@ pub proof fn no_reduction_passes_without_approval(
   listed: [Approval],
 ) {
   require new_amount < old_amount
-  require every one in listed { one.may == :raise or not one.benefits.has(benefit) }
-  claim Difference(benefit, old_amount, new_amount, model, listed).verdict() == :failed
+  require every one in listed {
+    one.may == :raise or not one.benefits.has(benefit) or not one.has_month(month)
+  }
+
+  claim Difference(month, benefit, old_amount, new_amount, model, listed).verdict() == :failed
 }
 
 // This reads the list for itself, so that a slip in `covers` or `best_cover` can't reach it.
-pub spec fn is_approved(listed: [Approval], change: Change, benefit: Benefit, effect: Int) -> Bool {
+pub spec fn is_approved(
+  listed: [Approval],
+  change: Change,
+  month: YearMonth,
+  benefit: Benefit,
+  effect: Int,
+) -> Bool {
   effect == 0 or any one in listed {
     one.change == change
+      and (if one.from_month is some(first) { first.months_until(month) >= 0 })
+      and (if one.to_month is some(last) { month.months_until(last) >= 0 })
       and one.benefits.has(benefit)
       and (if effect < 0 { one.may == :lower } else { one.may == :raise })
       and if one.up_to is some(limit) { effect.abs() <= limit }
@@ -132,40 +152,43 @@ pub spec fn is_approved(listed: [Approval], change: Change, benefit: Benefit, ef
 // Neither side strays from the model, and the whole effect of each change is approved.
 pub spec fn Difference.is_accounted_for(
   self,
+  month: YearMonth,
   benefit: Benefit,
   model: Stages,
   listed: [Approval],
 ) -> Bool {
   @old_amount == model.shortcut and @new_amount == model.after_all() and every change: Change {
-    is_approved(listed, change, benefit, model.effect_of(change))
+    is_approved(listed, change, month, benefit, model.effect_of(change))
   }
 }
 
 // Either side strays from the model at the person's cost, or a change takes more than is approved.
 pub spec fn Difference.has_unapproved_loss(
   self,
+  month: YearMonth,
   benefit: Benefit,
   model: Stages,
   listed: [Approval],
 ) -> Bool {
   @old_amount > model.shortcut or @new_amount < model.after_all() or any change: Change {
     model.effect_of(change) < 0
-      and not is_approved(listed, change, benefit, model.effect_of(change))
+      and not is_approved(listed, change, month, benefit, model.effect_of(change))
   }
 }
 
 // Says exactly which payments fail, and which pass without a flag, with no mention of parts.
 pub proof fn verdict_follows_the_list(
   difference: Difference,
+  month: YearMonth,
   benefit: Benefit,
   model: Stages,
   listed: [Approval],
 ) {
-  require difference.follows(benefit, model, listed)
+  require difference.follows(month, benefit, model, listed)
 
-  spec is_clear = difference.is_accounted_for(benefit, model, listed)
+  spec is_clear = difference.is_accounted_for(month, benefit, model, listed)
   claim (difference.verdict() is :same | :approved) == is_clear
   claim (difference.verdict() == :failed)
     == (difference.new_amount < difference.old_amount and not is_clear
-      or difference.has_unapproved_loss(benefit, model, listed))
+      or difference.has_unapproved_loss(month, benefit, model, listed))
 }

@@ -1,3 +1,5 @@
+import ./helpers { month }
+
 const listed: List<Approval> = [
   Approval {
     reference: "A",
@@ -17,7 +19,8 @@ const listed: List<Approval> = [
 
 // In each of these, the model says that the shortcut pays 1,000.
 fn verdict_on(old_amount: Kroner, after: [Kroner; 4], new_amount: Kroner) -> Verdict {
-  Difference(:parental, old_amount, new_amount, Stages { shortcut: 1000, after }, listed).verdict()
+  model = Stages { shortcut: 1000, after }
+  Difference(month("2026-03"), :parental, old_amount, new_amount, model, listed).verdict()
 }
 
 test "approved changes pass, even if they cancel out" {

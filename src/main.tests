@@ -153,15 +153,16 @@ fn lowers_sickness(reference: Str, up_to: Str? = none) -> Text {
     + "}"
 }
 
+fn run_on(listed_cases: [Text], rules_file: Str, listed_approvals: [Text]) -> CommandResult {
+  write_file("cases", `{"cases": [` + listed_cases.join(", ") + "]}")
+  write_file("rules", rules_file)
+  write_file("approved", `{"approved": [` + listed_approvals.join(", ") + "]}")
+  run_comparison()
+}
+
 // The list of approvals is `raises_parental`, and then these.
 fn run_with(listed_cases: [Text], more_approvals: [Text]) -> CommandResult {
-  write_file("cases", `{"cases": [` + listed_cases.join(", ") + "]}")
-  write_file("rules", parental_first)
-  write_file(
-    "approved",
-    `{"approved": [` + raises_parental + ", " + more_approvals.join(", ") + "]}",
-  )
-  run_comparison()
+  run_on(listed_cases, parental_first, [raises_parental] + more_approvals)
 }
 
 fn refused(message: Str) -> CommandResult {
@@ -295,5 +296,61 @@ test "findings tell cases apart even if their names print alike" with scenarios 
         "FAILED: 2026-03 sickness: case 1: Kari\u{fffd}",
         "FAILED: 2026-03 sickness: case 3: Kari\u{fffd}",
       ]
+  })
+}
+
+fn with_fields(object: Str, fields: Str) -> Text { "{object[..object.size - 1]}, {fields}}" }
+
+fn both_into_april() -> Text {
+  case_json(
+    "Kari",
+    ["sickness", "parental"].map(one => award_json(one, "2026-03-01", "2026-04-10")),
+  )
+}
+
+test "an approval only counts in its own months" with scenarios {
+  with_examples(() => {
+    listed: List<Text> = [
+      with_fields(raises_parental.replace("V-1", "V-3"), `"from_month": "2026-04"`),
+      with_fields(lowers_sickness("V-4"), `"to_month": "2026-03"`),
+      with_fields(lowers_sickness("V-7", up_to: "5000"), `"from_month": "2026-04"`),
+    ]
+    expect run_on([both_into_april()], parental_first, listed) == CommandResult {
+      exit_code: 1,
+      stdout: """
+        == Kari
+
+        From        To          Days  Benefit    Rate  Paid   Total  Offsets a day
+        2026-03-01  2026-04-10    41  parental    800   800  32,800
+                                      sickness  1,000   200   8,200  800 for parental
+
+        Month    Benefit      Old     New  Difference  Verdict
+        2026-03  sickness  31,000   6,200     -24,800  approved
+                                              -24,800    new_precedence, approved by V-4
+        2026-03  parental       0  24,800     +24,800  review
+                                              +24,800    NOT APPROVED: new_precedence
+        2026-04  sickness  10,000   2,000      -8,000  FAILED
+                                               -5,000    new_precedence, approved by V-7
+                                               -3,000    NOT APPROVED: new_precedence, over the limit of V-7
+        2026-04  parental       0   8,000      +8,000  approved
+                                               +8,000    new_precedence, approved by V-3
+
+        review: 2026-03 parental: Kari
+        FAILED: 2026-04 sickness: Kari
+        The comparison FAILED. Monthly payments: 0 same, 2 approved, 1 review, 1 failed.
+
+        """,
+    }
+  })
+}
+
+test "an approval's months can't be null or run backward" with scenarios {
+  with_examples(() => {
+    blank = with_fields(lowers_sickness("V-4"), `"to_month": null`)
+    expect run_with([both_into_april()], [blank])
+      == refused(`approved: "approved[1].to_month": is null`)
+    backward = with_fields(lowers_sickness("V-4"), `"from_month": "2026-04", "to_month": "2026-03"`)
+    expect run_with([both_into_april()], [backward])
+      == refused(`approved: "approved[1]": to_month can't be before from_month`)
   })
 }
