@@ -12,7 +12,7 @@ pub data Rules { precedence: List<Rule> }
 
 pub Rules is Json
 
-fn lists_each_benefit_once(precedence: [Rule]) -> Bool {
+pub fn lists_each_benefit_once(precedence: [Rule]) -> Bool {
   Benefit.all.all(benefit => precedence.count(rule => rule.benefit == benefit) == 1)
 }
 
