@@ -58,3 +58,7 @@ pub fn History.in_force(self, day: Int) -> read Amendment? {
   if begun == 0 { return none }
   @amendments[begun - 1]
 }
+
+pub fn History.precedence_on(self, day: Int) -> [Rule] {
+  if @in_force(day) is some(amendment) { amendment.precedence } else { @original }
+}

@@ -60,7 +60,7 @@ test "a day that doesn't exist or isn't in its form is refused, and its field is
   expect refusal_of_one([`"from":"2028-02-29"`, whole_precedence()]) == ""
 }
 
-fn history_of(days: [Str]) -> History {
+fn amended_on(days: [Str]) -> History {
   precedence = sample_rules().precedence
   History.of(RulesFile {
     precedence,
@@ -69,7 +69,7 @@ fn history_of(days: [Str]) -> History {
 }
 
 test "amendments in any order are each in force until the next begins" {
-  history = history_of(["9999-12-31", "2026-05-01", "2027-01-01", "2026-05-02"])
+  history = amended_on(["9999-12-31", "2026-05-01", "2027-01-01", "2026-05-02"])
   for (day, expected) in [
     ("2026-04-30", "original"),
     ("2026-05-01", "2026-05-01"),
@@ -81,11 +81,11 @@ test "amendments in any order are each in force until the next begins" {
     expect history.in_force(date(day).day_number())?.from == Date.parse(expected)
   }
 
-  expect history_of([]).in_force(0) is none
+  expect amended_on([]).in_force(0) is none
 }
 
 test "two amendments can't share a day, and the earliest such day is given" {
-  expect history_of([
+  expect amended_on([
     "2027-05-01", "2026-03-16", "2027-05-01", "2026-01-01", "2026-03-16",
   ]) fails RepeatedDay { day: Date { year: 2026, month: 3, day: 16 } }
 }

@@ -138,13 +138,3 @@ pub proof fn days_of_one_month(
 
   if from < until { days_of_one_month(other, month, start, from, until - 1) }
 }
-
-pub fn Calendar.days_in(self, month: YearMonth) -> [Rates] {
-  claim result == dates_in(month, @first, @last + 1).map(day => @on(day))
-
-  proof dates_are_a_range(month, @first, @last)
-  from = max(month.first_day().day_number(), @first)
-  to = min(month.last_day().day_number(), @last)
-  if from > to { return [] }
-  @days[from - @first..to - @first + 1]
-}

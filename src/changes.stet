@@ -7,6 +7,7 @@ import ./calendar { Rates }
 import ./cases { Benefit, Kroner }
 import ./described
 import ./rules { Rules }
+import ./schedule { Day }
 
 // They're made in this order, and each one's effect is measured with the earlier ones in place.
 pub type Change = dated_offsets | new_precedence | deduct_once | protected_minimums
@@ -27,44 +28,46 @@ pub spec fn Stages.after_all(self) -> Int { @after[Change.all.size - 1] }
 
 const old_order: [Benefit; 5] = [:sickness, :parental, :unemployment, :work_assessment, :disability]
 
-pub spec fn Stages.are_as_described(self, days: [Rates], benefit: Benefit, rules: Rules) -> Bool {
-  @shortcut == described.by_shortcut(days, benefit) and every change: Change {
-    @after[Int(change)] == described_after(change, days, benefit, rules)
+pub spec fn Stages.are_as_described(self, days: [Day], benefit: Benefit) -> Bool {
+  @shortcut == described.by_shortcut(days.map(day => day.rates), benefit) and every change: Change {
+    @after[Int(change)] == described_after(change, days, benefit)
   }
 }
 
-spec fn described_after(change: Change, days: [Rates], benefit: Benefit, rules: Rules) -> Int {
-  new_order = rules.precedence.map(rule => rule.benefit)
+spec fn order_on(day: Day) -> List<Benefit> { day.rules.precedence.map(rule => rule.benefit) }
+
+spec fn described_after(change: Change, days: [Day], benefit: Benefit) -> Int {
   match change {
-    :dated_offsets => days.sum(day => described.by_date(day, benefit, Benefit.all))
-    :new_precedence => days.sum(day => described.by_date(day, benefit, new_order))
-    :deduct_once => days.sum(day => described.deducted_once(day, benefit, rules.precedence, false))
+    :dated_offsets => days.sum(day => described.by_date(day.rates, benefit, Benefit.all))
+    :new_precedence => days.sum(day => described.by_date(day.rates, benefit, order_on(day)))
+    :deduct_once =>
+      days.sum(day => described.deducted_once(day.rates, benefit, day.rules.precedence, false))
     :protected_minimums =>
-      days.sum(day => described.deducted_once(day, benefit, rules.precedence, true))
+      days.sum(day => described.deducted_once(day.rates, benefit, day.rules.precedence, true))
   }
 }
 
-// `days` are the case's days in the month.
-pub fn stages(days: [Rates], benefit: Benefit, rules: Rules) -> Stages {
-  claim result.are_as_described(days, benefit, rules)
+// `days` are the case's days in the month, each with its own rules.
+pub fn stages(days: [Day], benefit: Benefit) -> Stages {
+  claim result.are_as_described(days, benefit)
 
   var after: [Kroner; Change.all.size] = [0; Change.all.size]
-  for at, change in Change.all { after[at] = paid_after(change, days, benefit, rules) }
-  Stages { shortcut: by_whole_month(days, benefit), after }
+  for at, change in Change.all { after[at] = paid_after(change, days, benefit) }
+  Stages { shortcut: by_whole_month(days.map(day => day.rates), benefit), after }
 }
 
-fn paid_after(change: Change, days: [Rates], benefit: Benefit, rules: Rules) -> Kroner {
-  claim result == described_after(change, days, benefit, rules)
+fn paid_after(change: Change, days: [Day], benefit: Benefit) -> Kroner {
+  claim result == described_after(change, days, benefit)
 
   match change {
-    :dated_offsets => days.sum(day => less_all_earlier_rates(day, benefit, old_order))
-    :new_precedence => {
-      new_order = rules.precedence.map(rule => rule.benefit)
-      days.sum(day => less_all_earlier_rates(day, benefit, new_order))
-    }
-    :deduct_once => days.sum(day => less_unused_income(day, benefit, rules, has_minimums: false))
+    :dated_offsets => days.sum(day => less_all_earlier_rates(day.rates, benefit, old_order))
+    :new_precedence => days.sum(day => {
+      less_all_earlier_rates(day.rates, benefit, day.rules.precedence.map(rule => rule.benefit))
+    })
+    :deduct_once =>
+      days.sum(day => less_unused_income(day.rates, benefit, day.rules, has_minimums: false))
     :protected_minimums =>
-      days.sum(day => less_unused_income(day, benefit, rules, has_minimums: true))
+      days.sum(day => less_unused_income(day.rates, benefit, day.rules, has_minimums: true))
   }
 }
 
@@ -116,45 +119,37 @@ fn less_unused_income(day: Rates, benefit: Benefit, rules: Rules, has_minimums: 
 }
 
 // A change that alters nothing mustn't lend its approval to a reduction that has another cause.
-pub proof fn idle_changes_are_worth_nothing(
-  model: Stages,
-  days: [Rates],
-  benefit: Benefit,
-  rules: Rules,
-) {
-  require model.are_as_described(days, benefit, rules)
-  claim if rules.precedence.map(rule => rule.benefit) == Benefit.all {
+pub proof fn idle_changes_are_worth_nothing(model: Stages, days: [Day], benefit: Benefit) {
+  require model.are_as_described(days, benefit)
+  claim if every day in days { order_on(day) == Benefit.all } {
     model.effect_of(:new_precedence) == 0
   }
 
-  claim if every rule in rules.precedence { rule.daily_minimum == 0 } {
+  claim if every day in days {
+    every rule in day.rules.precedence { rule.daily_minimum == 0 }
+  } {
     model.effect_of(:protected_minimums) == 0
   }
 
   prove every day in days {
-    if every rule in rules.precedence { rule.daily_minimum == 0 } {
-      described.deducted_once(day, benefit, rules.precedence, true)
-        == described.deducted_once(day, benefit, rules.precedence, false)
+    if every rule in day.rules.precedence { rule.daily_minimum == 0 } {
+      described.deducted_once(day.rates, benefit, day.rules.precedence, true)
+        == described.deducted_once(day.rates, benefit, day.rules.precedence, false)
     }
   } by {
-    described.minimums_of_zero_change_nothing(day, benefit, rules.precedence)
+    described.minimums_of_zero_change_nothing(day.rates, benefit, day.rules.precedence)
   }
 }
 
 // No reduction is ever put down to deducting income once.
-pub proof fn deducting_once_never_lowers(
-  model: Stages,
-  days: [Rates],
-  benefit: Benefit,
-  rules: Rules,
-) {
-  require model.are_as_described(days, benefit, rules)
+pub proof fn deducting_once_never_lowers(model: Stages, days: [Day], benefit: Benefit) {
+  require model.are_as_described(days, benefit)
   claim model.effect_of(:deduct_once) >= 0
 
   prove every day in days {
-    described.by_date(day, benefit, rules.precedence.map(rule => rule.benefit))
-      <= described.deducted_once(day, benefit, rules.precedence, false)
+    described.by_date(day.rates, benefit, order_on(day))
+      <= described.deducted_once(day.rates, benefit, day.rules.precedence, false)
   } by {
-    described.once_is_no_more_than_in_full(day, benefit, rules.precedence)
+    described.once_is_no_more_than_in_full(day.rates, benefit, day.rules.precedence)
   }
 }

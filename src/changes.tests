@@ -1,12 +1,11 @@
 import time { Date }
-import ./calendar { Calendar }
 import ./cases { Award, Awards }
-import ./helpers { DrawnAward, DrawnRules, award, drawn_awards, month, sample_rules }
+import ./helpers { DrawnAward, DrawnRules, award, drawn_awards, month, sample_rules, schedule_of }
 import ./old_system { OldSystem }
 import ./timeline
 
 fn stages_in_june(awards: Awards, benefit: Benefit) -> Stages {
-  stages(Calendar.of(awards).days_in(month("2026-06")), benefit, sample_rules())
+  stages(schedule_of(awards, sample_rules()).days_in(month("2026-06")), benefit)
 }
 
 test "dating an offset gives back the days that don't overlap" {
@@ -40,12 +39,12 @@ test "the model begins at Python's payments, and ends at the timeline's" (
   drawn: DrawnRules,
 ) {
   awards = drawn_awards(each("2026-04-01", "2026-08-15", "2028-02-01"), first, more)
-  days = Calendar.of(awards)
+  plan = schedule_of(awards, drawn.rules())
   old_payments = old_system.monthly_payments(awards)
-  new_payments = timeline.monthly_payments(timeline.segments(days, drawn.rules()))
+  new_payments = timeline.monthly_payments(timeline.segments(plan))
   expect old_payments.size == new_payments.size
   for (in_month, benefit), old_amount in old_payments {
-    model = stages(days.days_in(in_month), benefit, drawn.rules())
+    model = stages(plan.days_in(in_month), benefit)
     expect model.shortcut == old_amount
     expect new_payments.get((in_month, benefit)) == model.after[Int(Change.protected_minimums)]
   }
@@ -58,7 +57,8 @@ test "dated offsets pay what Python does when it's given one day at a time" (
   drawn: DrawnRules,
 ) {
   awards = drawn_awards("2026-08-15", first, more)
-  days = Calendar.of(awards)
+  plan = schedule_of(awards, drawn.rules())
+  days = plan.calendar
   var expected = old_system.MonthlyPayments()
   for day in Date.from_day_number(days.first).through(Date.from_day_number(days.last)) {
     for_one_day = awards
@@ -70,7 +70,7 @@ test "dated offsets pay what Python does when it's given one day at a time" (
   }
 
   for (in_month, benefit), amount in expected {
-    model = stages(days.days_in(in_month), benefit, drawn.rules())
+    model = stages(plan.days_in(in_month), benefit)
     expect model.after[Int(Change.dated_offsets)] == amount
   }
 }
@@ -82,7 +82,7 @@ test "the new precedence pays what the old one would if the benefits swapped nam
 ) {
   awards = drawn_awards("2026-06-01", first, more)
   new_rules = drawn.rules()
-  days = Calendar.of(awards).days_in(month("2026-06"))
+  plan = schedule_of(awards, new_rules)
 
   // The awards keep their rates under their new names.
   for rates in awards.map(one => old_system.daily_rates(one)) {
@@ -90,11 +90,12 @@ test "the new precedence pays what the old one would if the benefits swapped nam
   }
 
   new_names = Map.of(Benefit.all, name => (new_rules.precedence[Int(name)].benefit, name))
-  renamed = Calendar.of(awards.map(one => Award { ..one, benefit: new_names[one.benefit] }))
-    .days_in(month("2026-06"))
+  renamed =
+    schedule_of(awards.map(one => Award { ..one, benefit: new_names[one.benefit] }), new_rules)
+  june = month("2026-06")
   for benefit, new_name in new_names {
-    expect stages(days, benefit, new_rules).after[Int(Change.new_precedence)]
-      == stages(renamed, new_name, new_rules).after[Int(Change.dated_offsets)]
+    expect stages(plan.days_in(june), benefit).after[Int(Change.new_precedence)]
+      == stages(renamed.days_in(june), new_name).after[Int(Change.dated_offsets)]
   }
 }
 
@@ -103,12 +104,11 @@ test "deducting once pays what the timeline does when there are no minimums" (
   more: List<DrawnAward>,
   drawn: DrawnRules,
 ) {
-  days = Calendar.of(drawn_awards("2026-08-15", first, more))
-  unprotected = DrawnRules { ..drawn, minimums: [0; 5] }.rules()
-  for (in_month, benefit), amount in timeline.monthly_payments(
-    timeline.segments(days, unprotected)
-  ) {
-    model = stages(days.days_in(in_month), benefit, drawn.rules())
+  awards = drawn_awards("2026-08-15", first, more)
+  plan = schedule_of(awards, drawn.rules())
+  unprotected = schedule_of(awards, DrawnRules { ..drawn, minimums: [0; 5] }.rules())
+  for (in_month, benefit), amount in timeline.monthly_payments(timeline.segments(unprotected)) {
+    model = stages(plan.days_in(in_month), benefit)
     expect model.after[Int(Change.deduct_once)] == amount
   }
 }

@@ -1,12 +1,13 @@
 // Runs a case through both calculations, and compares them for each benefit in each month.
 import time { YearMonth }
+import ./amendments { History }
 import ./approvals { Approval }
 import ./calendar { Calendar }
 import ./cases { Benefit, Case, Kroner, Name }
 import ./changes { Stages }
 import ./difference { Difference }
 import ./old_system { MonthlyPayments }
-import ./rules { Rules }
+import ./schedule { Schedule }
 import ./timeline { Segment }
 
 pub data Row { month: YearMonth, benefit: Benefit, difference: Difference }
@@ -14,9 +15,9 @@ pub data Outcome { name: Name, segments: List<Segment>, rows: List<Row> }
 
 // The row is judged by its own benefit, its own month and that month's days, and this list of
 // approvals.
-spec fn Row.is_judged(self, days: Calendar, new_rules: Rules, listed: [Approval]) -> Bool {
+spec fn Row.is_judged(self, plan: Schedule, listed: [Approval]) -> Bool {
   any model: Stages {
-    model.are_as_described(days.days_in(@month), @benefit, new_rules)
+    model.are_as_described(plan.days_in(@month), @benefit)
       and @difference.follows(@month, @benefit, model, listed)
   }
 }
@@ -40,18 +41,22 @@ spec fn Outcome.compares(self, old_payments: MonthlyPayments) -> Bool {
     }
 }
 
-pub fn examine(one: Case, new_rules: Rules, listed: [Approval]) -> Outcome {
+pub fn examine(one: Case, history: History, listed: [Approval]) -> Outcome {
   claim if succeeds { result.name == one.name }
 
   // The timeline and the rows come from one calendar, which has this case's awards at the old
-  // rates.
+  // rates, and from one schedule of the rules on its days.
   claim if succeeds {
     any Calendar.of(_) returned days {
       days.spans(one.awards)
         and days.has_benefits_of(one.awards)
         and (every award in one.awards { days.has_old_rates(award) })
-        and timeline.is_timeline_of(result.segments, days, new_rules)
-        and every row in result.rows { row.is_judged(days, new_rules, listed) }
+        and any Schedule.of(_, _) returned plan {
+          plan.calendar == days
+            and plan.follows(history)
+            and timeline.is_timeline_of(result.segments, plan)
+            and every row in result.rows { row.is_judged(plan, listed) }
+        }
     }
   }
 
@@ -61,10 +66,10 @@ pub fn examine(one: Case, new_rules: Rules, listed: [Approval]) -> Outcome {
     }
   }
 
-  days = Calendar.of(one.awards)
-  segments = timeline.segments(days, new_rules)
+  plan = Schedule.of(Calendar.of(one.awards), history)
+  segments = timeline.segments(plan)
   old_payments = old_system.monthly_payments(one.awards)
-  rows = compare(old_payments, timeline.monthly_payments(segments), days, new_rules, listed)
+  rows = compare(old_payments, timeline.monthly_payments(segments), plan, listed)
   Outcome { name: one.name, segments, rows }
 }
 
@@ -76,8 +81,7 @@ fn amount_in(payments: MonthlyPayments, month: YearMonth, benefit: Benefit) -> K
 fn compare(
   old_payments: MonthlyPayments,
   new_payments: MonthlyPayments,
-  days: Calendar,
-  new_rules: Rules,
+  plan: Schedule,
   listed: [Approval],
 ) -> List<Row> {
   // No payment on either side is skipped, and each is compared at its real amount.
@@ -100,7 +104,7 @@ fn compare(
   }
 
   claim result.all_distinct(row => (row.month, row.benefit))
-  claim every row in result { row.is_judged(days, new_rules, listed) }
+  claim every row in result { row.is_judged(plan, listed) }
 
   keys = old_payments.keys() + new_payments.keys().filter(key => not old_payments.has(key))
   prove old_payments.keys().all_distinct(key => key)
@@ -117,11 +121,11 @@ fn compare(
         and row.difference.new_amount == (new_payments.get((row.month, row.benefit)) else 0)
     }
 
-    invariant every row in rows { row.is_judged(days, new_rules, listed) }
+    invariant every row in rows { row.is_judged(plan, listed) }
 
     old_amount = amount_in(old_payments, month, benefit)
     new_amount = amount_in(new_payments, month, benefit)
-    model = changes.stages(days.days_in(month), benefit, new_rules)
+    model = changes.stages(plan.days_in(month), benefit)
     rows.push(Row {
       month,
       benefit,

@@ -1,8 +1,12 @@
+import ./amendments { Amendment }
 import ./cases { Awards }
 import ./changes { Change }
 import ./difference { Part, Verdict }
-import ./helpers { DrawnAward, DrawnRules, award, drawn_awards, month, sample_rules }
+import ./helpers {
+  DrawnAward, DrawnRules, award, date, drawn_awards, history_of, month, sample_rules,
+}
 import ./old_system { OldPayment, OldSystem }
+import ./rules
 
 fn everything_approved() -> List<Approval> {
   Change.all.flat_map(change => approvals.Direction.all.map(may => {
@@ -11,7 +15,7 @@ fn everything_approved() -> List<Approval> {
 }
 
 fn outcome_of(awards: Awards) -> Outcome {
-  examine(Case { name: "Kari", awards }, sample_rules(), everything_approved())
+  examine(Case { name: "Kari", awards }, history_of(sample_rules()), everything_approved())
 }
 
 fn verdicts(outcome: Outcome) -> List<Verdict> { outcome.rows.map(row => row.difference.verdict()) }
@@ -49,7 +53,7 @@ test "outside December, a list that approves everything leaves nothing over" (
   drawn: DrawnRules,
 ) {
   one = Case { name: "Kari", awards: drawn_awards("2026-08-15", first, more) }
-  outcome = examine(one, drawn.rules(), everything_approved())
+  outcome = examine(one, history_of(drawn.rules()), everything_approved())
   expect verdicts(outcome).all(verdict => verdict is :same | :approved)
   expect passes([outcome])
 }
@@ -60,9 +64,27 @@ test "with an empty list, a case that loses money in any month fails" (
   drawn: DrawnRules,
 ) {
   awards = drawn_awards("2026-11-01", first, more)
-  outcome = examine(Case { name: "Kari", awards }, drawn.rules(), [])
+  outcome = examine(Case { name: "Kari", awards }, history_of(drawn.rules()), [])
   new_payments = timeline.monthly_payments(outcome.segments)
   if old_system.monthly_payments(awards).any((key, amount) => new_payments[key] < amount) {
     expect not passes([outcome])
   }
+}
+
+// Work assessment pays 745 a day, and comes before unemployment's 620 from the 11th.
+test "each change is measured with each day's rules, and an amendment approves nothing" {
+  old_order = rules.Rules {
+    precedence: Benefit.all.map(benefit => rules.Rule { benefit, daily_minimum: 200 }),
+  }
+
+  amendment = Amendment { from: date("2026-06-11"), precedence: sample_rules().precedence }
+  awards = [
+    award(:unemployment, "2026-06-01", "2026-06-30"),
+    award(:work_assessment, "2026-06-01", "2026-06-30"),
+  ]
+
+  outcome = examine(Case { name: "Kari", awards }, history_of(old_order, [amendment]), [])
+  expect outcome.rows.map(row => row.difference.parts.map(part => part.amount))
+    == [[0, 0, -20 * 620, 0, 20 * 125, 0], [0, 0, 20 * 620, 0, 10 * 200, 0]]
+  expect verdicts(outcome) == [:failed, :review]
 }

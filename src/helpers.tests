@@ -1,6 +1,9 @@
 import time { Date, YearMonth }
+import ./amendments { Amendment, History, RulesFile }
+import ./calendar { Calendar }
 import ./cases { Award, Awards, Benefit, Degree }
 import ./rules { Rule, Rules }
+import ./schedule { Schedule }
 
 pub fn date(text: Str) -> Date { Date.parse(text) else panic("that's not a date") }
 pub fn month(text: Str) -> YearMonth { YearMonth.parse(text) else panic("that's not a month") }
@@ -21,6 +24,14 @@ pub fn sample_rules() -> Rules {
       Rule { benefit: :unemployment, daily_minimum: 100 },
     ],
   }
+}
+
+pub fn history_of(original: Rules, listed: [Amendment] = []) -> History {
+  History.of(RulesFile { precedence: original.precedence, amendments: listed })
+}
+
+pub fn schedule_of(awards: Awards, original: Rules, listed: [Amendment] = []) -> Schedule {
+  Schedule.of(Calendar.of(awards), history_of(original, listed))
 }
 
 // Generated awards and rules. The awards are kept close together so that they often overlap.

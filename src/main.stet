@@ -6,12 +6,12 @@ import cli
 import io
 import json { Json }
 import system
+import ./amendments { History, RulesFile }
 import ./approvals { ApprovalFile }
 import ./cases { CaseFile }
 import ./comparison { Outcome }
 import ./old_system { OldSystem }
 import ./report
-import ./rules { Rules }
 
 // Prints a timeline of each case's payments, and compares them with the old monthly calculation.
 // Exits with 1 if there's a reduction that the approved changes don't fully account for.
@@ -48,8 +48,8 @@ fn read<T: Json + Owned>(file: cli.File) -> T {
 // Returns whether the comparison passed. Nothing is printed unless every case could be worked out.
 fn run(options: Options) -> Bool {
   // Each case in the file is examined, with the rules and the approvals in the other two files.
-  claim before comparison.examine(_, new_rules, listed) {
-    (any read<Rules>(file) returned found { file == options.rules and found == new_rules })
+  claim before comparison.examine(_, history, listed) {
+    (any read<RulesFile>(file) returned found { file == options.rules and history.is_from(found) })
       and any read<ApprovalFile>(file) returned found {
         file == options.approved and found.approved == listed
       }
@@ -79,7 +79,14 @@ fn run(options: Options) -> Bool {
     }
   }
 
-  new_rules = read<Rules>(options.rules)
+  rules_file = read<RulesFile>(options.rules)
+  history = History.of(rules_file) catch repeated {
+    fail Failure {
+      exit_code: bad_input,
+      message: "{options.rules}: two amendments are from {repeated.day}",
+    }
+  }
+
   approval_file = read<ApprovalFile>(options.approved)
   var outcomes = List<Outcome>()
   for at, one in case_file.cases {
@@ -87,7 +94,7 @@ fn run(options: Options) -> Bool {
     invariant outcomes.size == at
     invariant every done in 0..at { outcomes[done].name == case_file.cases[done].name }
 
-    outcome = comparison.examine(one, new_rules, approval_file.approved) catch e {
+    outcome = comparison.examine(one, history, approval_file.approved) catch e {
       fail Failure {
         exit_code: could_not_finish,
         message: "{one.name}: the old module failed: {e.message}",

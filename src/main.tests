@@ -301,6 +301,25 @@ test "findings tell cases apart even if their names print alike" with scenarios 
 
 fn with_fields(object: Str, fields: Str) -> Text { "{object[..object.size - 1]}, {fields}}" }
 
+fn amended(original: Str, listed: [Text]) -> Text {
+  with_fields(original, `"amendments": [` + listed.join(", ") + "]")
+}
+
+fn amendment_json(from: Str, new_rules: Str) -> Text {
+  with_fields(new_rules, "\"from\": \"{from}\"")
+}
+
+// The old order, in which only disability has a minimum.
+fn old_order(disability_minimum: Int = 0) -> Text {
+  listed = cases.Benefit.all.map(
+    benefit => json.object()
+      .put("benefit", benefit.name)
+      .put("daily_minimum", if benefit == :disability { disability_minimum } else { 0 })
+      .finish()
+  )
+  `{"precedence": [` + listed.join(", ") + "]}"
+}
+
 fn both_into_april() -> Text {
   case_json(
     "Kari",
@@ -315,7 +334,8 @@ test "an approval only counts in its own months" with scenarios {
       with_fields(lowers_sickness("V-4"), `"to_month": "2026-03"`),
       with_fields(lowers_sickness("V-7", up_to: "5000"), `"from_month": "2026-04"`),
     ]
-    expect run_on([both_into_april()], parental_first, listed) == CommandResult {
+    rules_file = each(parental_first, amended(parental_first, []))
+    expect run_on([both_into_april()], rules_file, listed) == CommandResult {
       exit_code: 1,
       stdout: """
         == Kari
@@ -352,5 +372,17 @@ test "an approval's months can't be null or run backward" with scenarios {
     backward = with_fields(lowers_sickness("V-4"), `"from_month": "2026-04", "to_month": "2026-03"`)
     expect run_with([both_into_april()], [backward])
       == refused(`approved: "approved[1]": to_month can't be before from_month`)
+  })
+}
+
+test "two amendments on one day are refused, even if no case reaches it" with scenarios {
+  with_examples(() => {
+    rules_file = amended(old_order(), [
+      amendment_json("2027-05-01", parental_first),
+      amendment_json("2026-03-16", parental_first),
+      amendment_json("2027-05-01", old_order(1)),
+    ])
+    expect run_on([both_into_april()], rules_file, [raises_parental])
+      == refused("rules: two amendments are from 2027-05-01")
   })
 }

@@ -3,7 +3,9 @@ import time { YearMonth }
 import ./approvals { Approval, Direction, Reference }
 import ./cases { Benefit, Case, Kroner, Name }
 import ./changes { Change }
-import ./helpers { DrawnAward, DrawnRules, award, date, drawn_awards, month, sample_rules }
+import ./helpers {
+  DrawnAward, DrawnRules, award, date, drawn_awards, history_of, month, sample_rules,
+}
 import ./old_system { MonthlyPayments }
 
 type Limit = Int where 0 <= it <= 5_000
@@ -107,7 +109,11 @@ test "a report's figures and verdicts follow from its own lines" (
   approvals: List<DrawnApproval>,
 ) {
   awards = drawn_awards("2026-10-15", first, more)
-  outcome = comparison.examine(Case { name: "Kari", awards }, drawn.rules(), drawn_list(approvals))
+  outcome = comparison.examine(
+    Case { name: "Kari", awards },
+    history_of(drawn.rules()),
+    drawn_list(approvals),
+  )
   printed = text([outcome])
   [_, timeline, compared, ending] =
     printed.split_text("\n\n").list() else panic("a report has four parts")
@@ -168,7 +174,8 @@ test "each finding names its own case's heading, and no other" (
     award(:sickness, "2026-03-01", "2026-03-01", degree: 50),
     award(:parental, "2026-03-02", "2026-03-02"),
   ]
-  with_one_finding = comparison.examine(Case { name: "Kari", awards }, sample_rules(), [])
+  with_one_finding =
+    comparison.examine(Case { name: "Kari", awards }, history_of(sample_rules()), [])
   printed = text(names.map(name => Outcome { ..with_one_finding, name }))
   headings = printed.lines().filter_map(line => line.strip_prefix("== "))
   findings = printed.lines().filter_map(line => line.strip_prefix("review: 2026-03 parental: "))

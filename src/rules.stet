@@ -1,5 +1,4 @@
-// The new rules, which the team keeps in a file: the benefits' precedence and protected minimums.
-import json { Json }
+// One set of the new rules: the benefits' precedence and protected minimums.
 import ./calendar { Rates }
 import ./cases { Benefit, Kroner }
 import ./offsets { Entitlement }
@@ -9,8 +8,6 @@ pub data Rule { benefit: Benefit, daily_minimum: Kroner }
 // A benefit is reduced by those that come before it.
 pub data Rules { precedence: List<Rule> }
   where lists_each_benefit_once(precedence), "the precedence has to list each benefit exactly once"
-
-pub Rules is Json
 
 pub fn lists_each_benefit_once(precedence: [Rule]) -> Bool {
   Benefit.all.all(benefit => precedence.count(rule => rule.benefit == benefit) == 1)

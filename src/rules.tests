@@ -1,9 +1,10 @@
 import json
+import ./amendments { RulesFile }
 import ./helpers { sample_rules }
 
 fn is_accepted(precedence: List<Rule>) -> Bool {
   listed = precedence.map(rule => `{"daily_minimum":0,"benefit":"` + rule.benefit.name + `"}`)
-  json.try_decode<Rules>(`{"precedence":[` + listed.join(",") + "]}") is not none
+  json.try_decode<RulesFile>(`{"precedence":[` + listed.join(",") + "]}") is not none
 }
 
 test "no benefit may be left out or repeated" {

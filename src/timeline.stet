@@ -1,17 +1,20 @@
 // The new calculation: a case is cut into dated segments, in each of which every day pays the same.
 import time { DayNumber, YearMonth }
-import ./calendar { Calendar, Rates }
+import ./calendar
 import ./cases { Benefit }
 import ./offsets { Settlement }
 import ./old_system { MonthlyPayments }
-import ./rules { Rules }
+import ./schedule { Schedule, Terms }
 
 // Both `from` and `to` are in the segment. A gap between awards is a segment that pays nothing.
-pub data Segment { from: DayNumber, to: DayNumber, daily: Settlement } where from <= to
+pub data Segment { from: DayNumber, to: DayNumber, terms: Frozen<Terms>, daily: Settlement }
+  where from <= to
 
 pub fn Segment.day_count(self) -> Int { @to - @from + 1 }
 
-pub spec fn is_timeline_of(timeline: [Segment], days: Calendar, rules: Rules) -> Bool {
+pub spec fn is_timeline_of(timeline: [Segment], plan: Schedule) -> Bool {
+  days = plan.calendar
+
   // Each day of the case belongs to exactly one segment, and no other day belongs to any.
   has_each_day_once = every day: Int {
     timeline.count(segment => segment.from <= day <= segment.to)
@@ -19,35 +22,42 @@ pub spec fn is_timeline_of(timeline: [Segment], days: Calendar, rules: Rules) ->
   }
 
   // A segment's payments are right for each of its days, and not just for its first.
-  has_each_day_once and every segment in timeline { is_right_for_each_day(segment, days, rules) }
+  has_each_day_once and every segment in timeline { is_right_for_each_day(segment, plan) }
 }
 
-pub fn segments(days: Calendar, rules: Rules) -> List<Segment> {
-  claim is_timeline_of(result, days, rules)
+pub fn segments(plan: Schedule) -> List<Segment> {
+  claim is_timeline_of(result, plan)
 
+  days = plan.calendar
   var timeline = List<Segment>(), from: Int = days.first
   for day in days.first..days.last + 1 {
     invariant days.first <= from <= day and (day <= days.last or from == day)
-    invariant every since in from..day { days.on(since) == days.on(day) }
+    invariant every since in from..day {
+      days.on(since) == days.on(day) and plan.on(since) == plan.on(day)
+    }
+
     invariant every other: Int {
       timeline.count(segment => segment.from <= other <= segment.to)
         == if days.first <= other < from { 1 } else { 0 }
     }
 
     rates = days.on(day)
-    if day < days.last and days.on(day + 1) == rates { continue }
-    timeline.push(Segment { from, to: day, daily: offsets.settle(rules.entitlements(rates)) })
+    terms = plan.on(day)
+    if day < days.last and days.on(day + 1) == rates and plan.on(day + 1) == terms { continue }
+    daily = offsets.settle(terms.rules.entitlements(rates))
+    timeline.push(Segment { from, to: day, terms, daily })
     from = day + 1
   }
 
   timeline
 }
 
-spec fn is_right_for_each_day(segment: Segment, days: Calendar, rules: Rules) -> Bool {
-  days.first <= segment.from
-    and segment.to <= days.last
+spec fn is_right_for_each_day(segment: Segment, plan: Schedule) -> Bool {
+  plan.calendar.first <= segment.from
+    and segment.to <= plan.calendar.last
     and every day in segment.from..=segment.to {
-      segment.daily.entitlements == rules.entitlements(days.on(day))
+      segment.terms == plan.on(day)
+        and segment.daily.entitlements == plan.on(day).rules.entitlements(plan.calendar.on(day))
     }
 }
 

@@ -1,11 +1,14 @@
 import time { Date }
+import ./amendments { Amendment }
 import ./cases { Awards }
-import ./helpers { award, month, sample_rules }
+import ./helpers { award, date, month, sample_rules, schedule_of }
 
-fn timeline_of(awards: Awards) -> List<Segment> { segments(Calendar.of(awards), sample_rules()) }
+fn timeline_of(awards: Awards, listed: [Amendment] = []) -> List<Segment> {
+  segments(schedule_of(awards, sample_rules(), listed))
+}
 
-fn outline(awards: Awards) -> List<Text> {
-  timeline_of(awards).map(segment => {
+fn outline(awards: Awards, listed: [Amendment] = []) -> List<Text> {
+  timeline_of(awards, listed).map(segment => {
     "{Date.from_day_number(segment.from)} {Date.from_day_number(segment.to)} {segment.daily.paid}"
   })
 }
@@ -30,6 +33,24 @@ test "a renewal at the same rate doesn't, and nor does a new month" {
     award(:sickness, "2026-01-20", "2026-02-10"),
     award(:sickness, "2026-02-11", "2026-03-05"),
   ]) == ["2026-01-20 2026-03-05 [1000]"]
+}
+
+test "an amendment does, even if it changes nothing or falls in a gap" {
+  awards = [
+    award(:sickness, "2026-01-01", "2026-01-10"),
+    award(:sickness, "2026-01-20", "2026-01-31"),
+  ]
+  listed = ["2026-01-01", "2026-01-05", "2026-01-15", "2026-01-31", "2026-02-01"].map(
+    day => Amendment { from: date(day), precedence: sample_rules().precedence }
+  )
+  expect outline(awards, listed) == [
+    "2026-01-01 2026-01-04 [1000]",
+    "2026-01-05 2026-01-10 [1000]",
+    "2026-01-11 2026-01-14 []",
+    "2026-01-15 2026-01-19 []",
+    "2026-01-20 2026-01-30 [1000]",
+    "2026-01-31 2026-01-31 [1000]",
+  ]
 }
 
 test "a segment is shared among the months that it crosses" {
