@@ -62,7 +62,7 @@ fn run(options: Options) -> Bool {
   }
 
   // The report is given every outcome.
-  claim before report.text(reported) {
+  claim before report.text(reported, _) {
     every comparison.examine(_, _, _) returned outcome { reported.has(outcome) }
   }
 
@@ -104,7 +104,8 @@ fn run(options: Options) -> Bool {
     outcomes.push(outcome)
   }
 
-  io.write_stdout(report.text(outcomes)) catch e {
+  has_amendments = not history.amendments.is_empty()
+  io.write_stdout(report.text(outcomes, has_amendments)) catch e {
     fail Failure { exit_code: could_not_finish, message: "the output is incomplete: {e}" }
   }
 

@@ -366,11 +366,12 @@ test "an approval only counts in its own months" with scenarios {
 
 test "an approval's months can't be null or run backward" with scenarios {
   with_examples(() => {
+    rules_file = amended(old_order(), [amendment_json("2026-03-16", parental_first)])
     blank = with_fields(lowers_sickness("V-4"), `"to_month": null`)
-    expect run_with([both_into_april()], [blank])
+    expect run_on([both_into_april()], rules_file, [raises_parental, blank])
       == refused(`approved: "approved[1].to_month": is null`)
     backward = with_fields(lowers_sickness("V-4"), `"from_month": "2026-04", "to_month": "2026-03"`)
-    expect run_with([both_into_april()], [backward])
+    expect run_on([both_into_april()], rules_file, [raises_parental, backward])
       == refused(`approved: "approved[1]": to_month can't be before from_month`)
   })
 }
@@ -384,5 +385,87 @@ test "two amendments on one day are refused, even if no case reaches it" with sc
     ])
     expect run_on([both_into_april()], rules_file, [raises_parental])
       == refused("rules: two amendments are from 2027-05-01")
+  })
+}
+
+const raises_disability =
+  `{"reference": "V-6", "change": "protected_minimums", "may": "raise", "benefits": ["disability"]}`
+
+test "a minimum rises in May" with scenarios {
+  with_examples(() => {
+    ingrid = case_json(
+      "Ingrid",
+      ["sickness", "disability"].map(one => award_json(one, "2026-04-21", "2026-05-10")),
+    )
+    rules_file = amended(old_order(300), [amendment_json("2026-05-01", old_order(314))])
+    expect run_on([ingrid], rules_file, [raises_disability]) == CommandResult {
+      stdout: """
+        == Ingrid
+
+        From        To          Days  Rules       Benefit      Rate   Paid   Total  Offsets a day
+        2026-04-21  2026-04-30    10  original    sickness    1,000  1,000  10,000
+                                                  disability    712    300   3,000  412 for sickness, down to the minimum
+        2026-05-01  2026-05-10    10  2026-05-01  sickness    1,000  1,000  10,000
+                                                  disability    745    314   3,140  431 for sickness, down to the minimum
+
+        Month    Benefit        Old     New  Difference  Verdict
+        2026-04  sickness    10,000  10,000           0  same
+        2026-04  disability       0   3,000      +3,000  approved
+                                                 +3,000    protected_minimums, approved by V-6
+        2026-05  sickness    10,000  10,000           0  same
+        2026-05  disability       0   3,140      +3,140  approved
+                                                 +3,140    protected_minimums, approved by V-6
+
+        The comparison passed. Monthly payments: 2 same, 2 approved, 0 review, 0 failed.
+
+        """,
+    }
+  })
+}
+
+test "a new precedence begins within a month, and its approval expires" with scenarios {
+  with_examples(() => {
+    rules_file = amended(old_order(), [amendment_json("2026-03-16", parental_first)])
+    in_march = `"from_month": "2026-03", "to_month": "2026-03"`
+    listed: List<Text> = [
+      raises_parental.replace("V-1", "V-3"),
+      with_fields(lowers_sickness("V-4", up_to: "12800"), in_march),
+    ]
+    expect run_on([both_into_april()], rules_file, listed) == CommandResult {
+      exit_code: 1,
+      stdout: """
+        == Kari
+
+        From        To          Days  Rules       Benefit    Rate   Paid   Total  Offsets a day
+        2026-03-01  2026-03-15    15  original    sickness  1,000  1,000  15,000
+                                                  parental    800      0       0  800 for sickness
+        2026-03-16  2026-04-10    26  2026-03-16  parental    800    800  20,800
+                                                  sickness  1,000    200   5,200  800 for parental
+
+        Month    Benefit      Old     New  Difference  Verdict
+        2026-03  sickness  31,000  18,200     -12,800  approved
+                                              -12,800    new_precedence, approved by V-4
+        2026-03  parental       0  12,800     +12,800  approved
+                                              +12,800    new_precedence, approved by V-3
+        2026-04  sickness  10,000   2,000      -8,000  FAILED
+                                               -8,000    NOT APPROVED: new_precedence
+        2026-04  parental       0   8,000      +8,000  approved
+                                               +8,000    new_precedence, approved by V-3
+
+        FAILED: 2026-04 sickness: Kari
+        The comparison FAILED. Monthly payments: 0 same, 3 approved, 0 review, 1 failed.
+
+        """,
+    }
+  })
+}
+
+test "a timeline names its rules even if no amendment reaches it" with scenarios {
+  with_examples(() => {
+    rules_file = amended(old_order(), [amendment_json("2026-03-11", parental_first)])
+    expect run_on([sick_for_ten_days("Ola")], rules_file, []).stdout.lines()[2..4] == [
+      "From        To          Days  Rules     Benefit    Rate   Paid   Total  Offsets a day",
+      "2026-03-01  2026-03-10    10  original  sickness  1,000  1,000  10,000",
+    ]
   })
 }

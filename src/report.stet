@@ -7,7 +7,7 @@ import ./difference { Part, Verdict }
 import ./offsets { Settlement }
 import ./timeline { Segment }
 
-pub fn text(outcomes: [Outcome]) -> Text {
+pub fn text(outcomes: [Outcome], has_amendments: Bool) -> Text {
   // A finding is traced to its case by name.
   proved require every outcome in outcomes { not outcome.name.is_blank() }
   proved require outcomes.all_distinct(outcome => outcome.name)
@@ -16,7 +16,7 @@ pub fn text(outcomes: [Outcome]) -> Text {
   var output = ""
   for at, outcome in outcomes {
     output.add("== {names[at]}\n\n")
-    output.add(timeline_table(outcome.segments) + "\n")
+    output.add(timeline_table(outcome.segments, has_amendments) + "\n")
     output.add(comparison_table(outcome.rows) + "\n")
   }
 
@@ -31,16 +31,27 @@ fn printed_names(outcomes: [Outcome]) -> List<Text> {
   List.filled_by(names.size, at => "case {at + 1}: {names[at]}")
 }
 
-fn timeline_table(segments: [Segment]) -> Text {
-  var rows: List<List<Text>> = [
-    ["From", "To", "Days", "Benefit", "Rate", "Paid", "Total", "Offsets a day"],
+fn timeline_table(segments: [Segment], has_amendments: Bool) -> Text {
+  var headings: List<Text> = [
+    "From", "To", "Days", "Benefit", "Rate", "Paid", "Total", "Offsets a day",
   ]
+  var alignments: List<unicode.Align> = [:left, :left, :right, :left, :right, :right, :right]
+  if has_amendments {
+    headings.insert(3, "Rules")
+    alignments.insert(3, :left)
+  }
+
+  var rows: List<List<Text>> = [headings]
   for segment in segments {
     var dates: List<Text> = [
       "{Date.from_day_number(segment.from)}",
       "{Date.from_day_number(segment.to)}",
       segment.day_count().with_commas(),
     ]
+
+    if has_amendments {
+      dates.push(if segment.terms.amended_on is some(day) { "{day}" } else { "original" })
+    }
 
     if segment.daily.entitlements.is_empty() { rows.push(dates + ["no benefit"]) }
     for at, entitlement in segment.daily.entitlements {
@@ -55,11 +66,11 @@ fn timeline_table(segments: [Segment]) -> Text {
         ]
       )
 
-      dates = ["", "", ""]
+      for edit cell in dates { cell.clear() }
     }
   }
 
-  unicode.format_table(rows, [:left, :left, :right, :left, :right, :right, :right])
+  unicode.format_table(rows, alignments)
 }
 
 fn describe_offsets(daily: Settlement, target: Size) -> Text {

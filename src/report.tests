@@ -114,7 +114,7 @@ test "a report's figures and verdicts follow from its own lines" (
     history_of(drawn.rules()),
     drawn_list(approvals),
   )
-  printed = text([outcome])
+  printed = text([outcome], has_amendments: false)
   [_, timeline, compared, ending] =
     printed.split_text("\n\n").list() else panic("a report has four parts")
 
@@ -176,7 +176,7 @@ test "each finding names its own case's heading, and no other" (
   ]
   with_one_finding =
     comparison.examine(Case { name: "Kari", awards }, history_of(sample_rules()), [])
-  printed = text(names.map(name => Outcome { ..with_one_finding, name }))
+  printed = text(names.map(name => Outcome { ..with_one_finding, name }), has_amendments: false)
   headings = printed.lines().filter_map(line => line.strip_prefix("== "))
   findings = printed.lines().filter_map(line => line.strip_prefix("review: 2026-03 parental: "))
   expect findings == headings and headings.size == names.size
