@@ -3,8 +3,9 @@ import json { Json }
 import time { Date, DayNumber }
 import ./rules { Rule, lists_each_benefit_once }
 
-// It's in force from its day until the next amendment begins.
-pub data Amendment { from: Date, precedence: List<Rule> }
+// It's in force from its day until the next amendment begins. If it protects running benefits, it
+// doesn't lower their minimums (schedule.stet).
+pub data Amendment { from: Date, precedence: List<Rule>, protects_running: Bool = false }
   where lists_each_benefit_once(precedence), "the precedence has to list each benefit exactly once"
 
 pub fn Amendment.first_day(self) -> DayNumber { @from.day_number() }

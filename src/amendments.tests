@@ -36,6 +36,17 @@ test "an amendment needs a day and a precedence, and takes no unknown field" {
     .contains("isn't allowed")
 }
 
+test "protects_running is true or false, and not null" {
+  for written in ["true", "false", "null", "1", `"true"`] {
+    found = refusal_of_one([from_may, whole_precedence(), `"protects_running":` + written])
+    if written is "true" | "false" {
+      expect found == ""
+    } else {
+      expect found.starts_with(`"amendments[0].protects_running": `)
+    }
+  }
+}
+
 test "an amendment can't leave out or repeat a benefit" {
   all = sample_rules().precedence
   wrong_lists: List<List<Rule>> = [[], all[1..], all + all[..1], all[1..] + all[1..2]]

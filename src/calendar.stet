@@ -21,6 +21,13 @@ pub fn Calendar.on(self, day: Int) -> Rates {
   @days[day - @first]
 }
 
+// The benefit is awarded both on this day and on the day before, at any rates.
+pub fn Calendar.is_running(self, benefit: Benefit, day: Int) -> Bool {
+  @first < day <= @last
+    and @on(day - 1).get(benefit) is not none
+    and @on(day).get(benefit) is not none
+}
+
 // A day has just the benefits that are awarded on it.
 pub spec fn Calendar.has_benefits_of(self, awards: [Award]) -> Bool {
   every day in @first..=@last {

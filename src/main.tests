@@ -469,3 +469,115 @@ test "a timeline names its rules even if no amendment reaches it" with scenarios
     ]
   })
 }
+
+fn protecting(from: Str, disability_minimum: Int) -> Text {
+  with_fields(amendment_json(from, old_order(disability_minimum)), `"protects_running": true`)
+}
+
+fn in_june(benefit: Str, from: Str, to: Str) -> Text {
+  award_json(benefit, "2026-06-{from}", "2026-06-{to}")
+}
+
+test "a minimum is kept through a renewal, but not after a break or for a new award"
+    with scenarios {
+  with_examples(() => {
+    sick = in_june("sickness", "01", "30")
+    until_20th = in_june("disability", "01", "20")
+    listed = [
+      case_json("Nils is renewed", [sick, until_20th, in_june("disability", "21", "30")]),
+      case_json("Ola has a day's break", [sick, until_20th, in_june("disability", "22", "30")]),
+      case_json("Per begins on the day", [sick, in_june("disability", "11", "30")]),
+    ]
+    rules_file = amended(old_order(300), [protecting("2026-06-11", 100)])
+    expect run_on(listed, rules_file, [raises_disability]) == CommandResult {
+      stdout: """
+        == Nils is renewed
+
+        From        To          Days  Rules       Benefit      Rate   Paid   Total  Offsets a day
+        2026-06-01  2026-06-10    10  original    sickness    1,000  1,000  10,000
+                                                  disability    745    300   3,000  445 for sickness, down to the minimum
+        2026-06-11  2026-06-30    20  2026-06-11  sickness    1,000  1,000  20,000
+                                                  disability    745    300   6,000  445 for sickness, down to the kept minimum
+
+        Month    Benefit        Old     New  Difference  Verdict
+        2026-06  sickness    30,000  30,000           0  same
+        2026-06  disability       0   9,000      +9,000  approved
+                                                 +9,000    protected_minimums, approved by V-6
+
+        == Ola has a day's break
+
+        From        To          Days  Rules       Benefit      Rate   Paid   Total  Offsets a day
+        2026-06-01  2026-06-10    10  original    sickness    1,000  1,000  10,000
+                                                  disability    745    300   3,000  445 for sickness, down to the minimum
+        2026-06-11  2026-06-20    10  2026-06-11  sickness    1,000  1,000  10,000
+                                                  disability    745    300   3,000  445 for sickness, down to the kept minimum
+        2026-06-21  2026-06-21     1  2026-06-11  sickness    1,000  1,000   1,000
+        2026-06-22  2026-06-30     9  2026-06-11  sickness    1,000  1,000   9,000
+                                                  disability    745    100     900  645 for sickness, down to the minimum
+
+        Month    Benefit        Old     New  Difference  Verdict
+        2026-06  sickness    30,000  30,000           0  same
+        2026-06  disability       0   6,900      +6,900  approved
+                                                 +6,900    protected_minimums, approved by V-6
+
+        == Per begins on the day
+
+        From        To          Days  Rules       Benefit      Rate   Paid   Total  Offsets a day
+        2026-06-01  2026-06-10    10  original    sickness    1,000  1,000  10,000
+        2026-06-11  2026-06-30    20  2026-06-11  sickness    1,000  1,000  20,000
+                                                  disability    745    100   2,000  645 for sickness, down to the minimum
+
+        Month    Benefit        Old     New  Difference  Verdict
+        2026-06  sickness    30,000  30,000           0  same
+        2026-06  disability       0   2,000      +2,000  approved
+                                                 +2,000    protected_minimums, approved by V-6
+
+        The comparison passed. Monthly payments: 3 same, 3 approved, 0 review, 0 failed.
+
+        """,
+    }
+  })
+}
+
+test "a kept minimum is carried on and then ended, by amendments in any order" with scenarios {
+  with_examples(() => {
+    sofie = case_json("Sofie", [
+      in_june("sickness", "01", "20"),
+      in_june("disability", "01", "20"),
+      in_june("sickness", "28", "30"),
+    ])
+    rules_file = amended(old_order(50), [
+      amendment_json("2026-06-16", old_order(150)),
+      protecting("2026-06-06", 200),
+      amendment_json("2026-06-25", old_order(150)),
+      amendment_json("2026-01-01", old_order(300)),
+      protecting("2026-06-11", 100),
+    ])
+    expect run_on([sofie], rules_file, [raises_disability]) == CommandResult {
+      stdout: """
+        == Sofie
+
+        From        To          Days  Rules       Benefit      Rate   Paid  Total  Offsets a day
+        2026-06-01  2026-06-05     5  2026-01-01  sickness    1,000  1,000  5,000
+                                                  disability    745    300  1,500  445 for sickness, down to the minimum
+        2026-06-06  2026-06-10     5  2026-06-06  sickness    1,000  1,000  5,000
+                                                  disability    745    300  1,500  445 for sickness, down to the kept minimum
+        2026-06-11  2026-06-15     5  2026-06-11  sickness    1,000  1,000  5,000
+                                                  disability    745    300  1,500  445 for sickness, down to the kept minimum
+        2026-06-16  2026-06-20     5  2026-06-16  sickness    1,000  1,000  5,000
+                                                  disability    745    150    750  595 for sickness, down to the minimum
+        2026-06-21  2026-06-24     4  2026-06-16  no benefit
+        2026-06-25  2026-06-27     3  2026-06-25  no benefit
+        2026-06-28  2026-06-30     3  2026-06-25  sickness    1,000  1,000  3,000
+
+        Month    Benefit        Old     New  Difference  Verdict
+        2026-06  sickness    23,000  23,000           0  same
+        2026-06  disability       0   5,250      +5,250  approved
+                                                 +5,250    protected_minimums, approved by V-6
+
+        The comparison passed. Monthly payments: 1 same, 1 approved, 0 review, 0 failed.
+
+        """,
+    }
+  })
+}

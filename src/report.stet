@@ -4,7 +4,6 @@ import time { Date }
 import unicode
 import ./comparison { Outcome, Row }
 import ./difference { Part, Verdict }
-import ./offsets { Settlement }
 import ./timeline { Segment }
 
 pub fn text(outcomes: [Outcome], has_amendments: Bool) -> Text {
@@ -62,7 +61,7 @@ fn timeline_table(segments: [Segment], has_amendments: Bool) -> Text {
           entitlement.rate.with_commas(),
           paid.with_commas(),
           (paid * segment.day_count()).with_commas(),
-          describe_offsets(segment.daily, at),
+          describe_offsets(segment, at),
         ]
       )
 
@@ -73,7 +72,8 @@ fn timeline_table(segments: [Segment], has_amendments: Bool) -> Text {
   unicode.format_table(rows, alignments)
 }
 
-fn describe_offsets(daily: Settlement, target: Size) -> Text {
+fn describe_offsets(segment: Segment, target: Size) -> Text {
+  daily = segment.daily
   var notes = daily.offsets
     .filter(offset => offset.target == target)
     .map(
@@ -83,7 +83,8 @@ fn describe_offsets(daily: Settlement, target: Size) -> Text {
   if not notes.is_empty()
       and daily.paid[target] > 0
       and daily.paid[target] == daily.entitlements[target].minimum {
-    notes.push("down to the minimum")
+    is_kept = segment.terms.kept.has(daily.entitlements[target].benefit)
+    notes.push(if is_kept { "down to the kept minimum" } else { "down to the minimum" })
   }
 
   notes.join(", ")

@@ -13,6 +13,14 @@ pub fn lists_each_benefit_once(precedence: [Rule]) -> Bool {
   Benefit.all.all(benefit => precedence.count(rule => rule.benefit == benefit) == 1)
 }
 
+pub fn minimum_in(precedence: [Rule], benefit: Benefit) -> Kroner {
+  claim precedence.has(Rule { benefit, daily_minimum: result })
+
+  found = precedence.first_where(rule => rule.benefit == benefit)
+    else panic("the rules list every benefit")
+  found.daily_minimum
+}
+
 // Returns the benefits that are awarded on a day with these rates, in order of precedence.
 pub fn Rules.entitlements(self, rates: Rates) -> List<Entitlement> {
   claim result.map(one => Rule { benefit: one.benefit, daily_minimum: one.minimum })
