@@ -1,6 +1,9 @@
 import time { Date }
 import ./cases { Award, Awards }
-import ./helpers { DrawnAward, DrawnRules, award, drawn_awards, month, sample_rules, schedule_of }
+import ./helpers {
+  DrawnAmendment, DrawnAward, DrawnRules, award, drawn_amendments, drawn_awards, month,
+  sample_rules, schedule_of,
+}
 import ./old_system { OldSystem }
 import ./timeline
 
@@ -37,9 +40,11 @@ test "the model begins at Python's payments, and ends at the timeline's" (
   first: DrawnAward,
   more: List<DrawnAward>,
   drawn: DrawnRules,
+  later: List<DrawnAmendment>,
 ) {
-  awards = drawn_awards(each("2026-04-01", "2026-08-15", "2028-02-01"), first, more)
-  plan = schedule_of(awards, drawn.rules())
+  earliest = each("2026-04-01", "2026-08-15", "2028-02-01")
+  awards = drawn_awards(earliest, first, more)
+  plan = schedule_of(awards, drawn.rules(), drawn_amendments(earliest, later))
   old_payments = old_system.monthly_payments(awards)
   new_payments = timeline.monthly_payments(timeline.segments(plan))
   expect old_payments.size == new_payments.size
@@ -99,14 +104,22 @@ test "the new precedence pays what the old one would if the benefits swapped nam
   }
 }
 
+fn without_minimums(drawn: DrawnRules) -> DrawnRules { DrawnRules { ..drawn, minimums: [0; 5] } }
+
 test "deducting once pays what the timeline does when there are no minimums" (
   first: DrawnAward,
   more: List<DrawnAward>,
   drawn: DrawnRules,
+  later: List<DrawnAmendment>,
 ) {
   awards = drawn_awards("2026-08-15", first, more)
-  plan = schedule_of(awards, drawn.rules())
-  unprotected = schedule_of(awards, DrawnRules { ..drawn, minimums: [0; 5] }.rules())
+  plan = schedule_of(awards, drawn.rules(), drawn_amendments("2026-08-15", later))
+  later_unprotected = later.map(one => DrawnAmendment { ..one, drawn: without_minimums(one.drawn) })
+  unprotected = schedule_of(
+    awards,
+    without_minimums(drawn).rules(),
+    drawn_amendments("2026-08-15", later_unprotected),
+  )
   for (in_month, benefit), amount in timeline.monthly_payments(timeline.segments(unprotected)) {
     model = stages(plan.days_in(in_month), benefit)
     expect model.after[Int(Change.deduct_once)] == amount

@@ -3,7 +3,8 @@ import ./cases { Awards }
 import ./changes { Change }
 import ./difference { Part, Verdict }
 import ./helpers {
-  DrawnAward, DrawnRules, award, date, drawn_awards, history_of, month, sample_rules,
+  DrawnAmendment, DrawnAward, DrawnRules, award, date, drawn_amendments, drawn_awards, history_of,
+  month, sample_rules,
 }
 import ./old_system { OldPayment, OldSystem }
 import ./rules
@@ -51,9 +52,11 @@ test "outside December, a list that approves everything leaves nothing over" (
   first: DrawnAward,
   more: List<DrawnAward>,
   drawn: DrawnRules,
+  later: List<DrawnAmendment>,
 ) {
   one = Case { name: "Kari", awards: drawn_awards("2026-08-15", first, more) }
-  outcome = examine(one, history_of(drawn.rules()), everything_approved())
+  history = history_of(drawn.rules(), drawn_amendments("2026-08-15", later))
+  outcome = examine(one, history, everything_approved())
   expect verdicts(outcome).all(verdict => verdict is :same | :approved)
   expect passes([outcome])
 }

@@ -41,6 +41,7 @@ type Minimum = Int where 0 <= it <= 1_000
 
 pub data DrawnAward { benefit: Benefit, start: Days, length: Days, income: Income, degree: Degree }
 pub data DrawnRules { ranks: [u8; 5], minimums: [Minimum; 5] }
+pub data DrawnAmendment { start: Days, drawn: DrawnRules, protects_running: Bool }
 
 // Leaves out any award that shares a day with an earlier one of its benefit, as a case can't have
 // it.
@@ -71,4 +72,17 @@ pub fn DrawnRules.rules(self) -> Rules {
       .sorted_by(benefit => @ranks[Int(benefit)])
       .map(benefit => Rule { benefit, daily_minimum: @minimums[Int(benefit)] }),
   }
+}
+
+// Leaves out any amendment that has the day of an earlier one, as a rules file can't have it.
+pub fn drawn_amendments(earliest: Str, drawn: [DrawnAmendment]) -> List<Amendment> {
+  var listed = List<Amendment>()
+  for one in drawn {
+    from = Date.from_day_number(date(earliest).day_number() + one.start)
+    if listed.any(had => had.from == from) { continue }
+    precedence = one.drawn.rules().precedence
+    listed.push(Amendment { from, precedence, protects_running: one.protects_running })
+  }
+
+  listed
 }

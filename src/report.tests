@@ -1,10 +1,12 @@
 // These tests read the printed report back, since no claim says what it prints.
 import time { YearMonth }
+import ./amendments { History }
 import ./approvals { Approval, Direction, Reference }
 import ./cases { Benefit, Case, Kroner, Name }
 import ./changes { Change }
 import ./helpers {
-  DrawnAward, DrawnRules, award, date, drawn_awards, history_of, month, sample_rules,
+  DrawnAmendment, DrawnAward, DrawnRules, award, date, drawn_amendments, drawn_awards, history_of,
+  month, sample_rules,
 }
 import ./old_system { MonthlyPayments }
 
@@ -38,8 +40,9 @@ fn cells_of(line: Str) -> List<Text> {
   line.split_text("  ").map(cell => "{cell.trim()}").filter(cell => cell != "")
 }
 
-// Adds up a printed timeline by month, a day at a time, and checks each line's own arithmetic.
-fn paid_in_timeline(printed: Str) -> MonthlyPayments {
+// Adds up a printed timeline by month, a day at a time, and checks each line's own arithmetic
+// and the rules that it names.
+fn paid_in_timeline(printed: Str, history: History) -> MonthlyPayments {
   var payments = MonthlyPayments(), dates = List<Date>()
   for line in printed.lines()[1..] {
     var cells = cells_of(line)
@@ -48,6 +51,13 @@ fn paid_in_timeline(printed: Str) -> MonthlyPayments {
       dates = date(cells[0]).through(date(cells[1]))
       expect number(cells[2]) == dates.size
       cells.remove_range(0, 3)
+      if not history.amendments.is_empty() {
+        named = cells.remove(0)
+        for day in dates {
+          begun = history.amendments.filter(one => one.from <= day).map(one => "{one.from}")
+          expect named == (begun.max() else "original")
+        }
+      }
     }
 
     if cells == ["no benefit"] { continue }
@@ -106,20 +116,18 @@ test "a report's figures and verdicts follow from its own lines" (
   first: DrawnAward,
   more: List<DrawnAward>,
   drawn: DrawnRules,
+  later: List<DrawnAmendment>,
   approvals: List<DrawnApproval>,
 ) {
   awards = drawn_awards("2026-10-15", first, more)
-  outcome = comparison.examine(
-    Case { name: "Kari", awards },
-    history_of(drawn.rules()),
-    drawn_list(approvals),
-  )
-  printed = text([outcome], has_amendments: false)
+  history = history_of(drawn.rules(), drawn_amendments("2026-10-15", later))
+  outcome = comparison.examine(Case { name: "Kari", awards }, history, drawn_list(approvals))
+  printed = text([outcome], has_amendments: not later.is_empty())
   [_, timeline, compared, ending] =
     printed.split_text("\n\n").list() else panic("a report has four parts")
 
   rows = printed_rows(compared)
-  expect Map.of(rows, row => (row.key, row.new_amount)) == paid_in_timeline(timeline)
+  expect Map.of(rows, row => (row.key, row.new_amount)) == paid_in_timeline(timeline, history)
   expect Map.of(rows, row => (row.key, row.old_amount)) == old_system.monthly_payments(awards)
 
   var expected = ""

@@ -1,7 +1,14 @@
 import time { Date }
 import ./amendments { Amendment }
+import ./calendar { Calendar }
 import ./cases { Awards }
-import ./helpers { award, date, month, sample_rules, schedule_of }
+import ./old_system { DailyRate }
+import ./offsets { Entitlement }
+import ./rules { Rules }
+import ./helpers {
+  DrawnAmendment, DrawnAward, DrawnRules, award, date, drawn_amendments, drawn_awards, month,
+  sample_rules, schedule_of,
+}
 
 fn timeline_of(awards: Awards, listed: [Amendment] = []) -> List<Segment> {
   segments(schedule_of(awards, sample_rules(), listed))
@@ -73,4 +80,82 @@ test "the months are right over a new year, a leap day and the last possible day
   expect monthly_payments(timeline).values() == [1000, 31_000, 29_000, 1000]
   expect monthly_payments(timeline_of([award(:sickness, "9999-11-30", "9999-12-31")])).values()
     == [1000, 31_000]
+}
+
+data PlainDay { amended_on: Date?, entitlements: List<Entitlement>, kept: Set<Benefit> }
+
+// A slow model of amendments, which shares no code with the schedule. For each benefit on each day,
+// it goes back through the days and the amendments for as long as a minimum would be carried on.
+fn plain_day(days: Calendar, original: Rules, listed: [Amendment], day: Date) -> PlainDay {
+  amendment = listed.filter(one => one.from <= day).max_by(one => one.from)
+  var plain = PlainDay { amended_on: amendment?.from, entitlements: [], kept: Set() }
+  for rule in amendment?.precedence else original.precedence {
+    rate = plain_rate(days, rule.benefit, day) else continue
+    var minimum = rule.daily_minimum, since = day
+    loop {
+      before = Date.from_day_number(since.day_number() - 1)
+      if plain_rate(days, rule.benefit, before) is none { break }
+      if listed.any(one => one.from == since and not one.protects_running) { break }
+      earlier = listed.filter(one => one.from <= before).max_by(one => one.from)
+      for had in earlier?.precedence else original.precedence {
+        if had.benefit == rule.benefit { minimum = max(minimum, had.daily_minimum) }
+      }
+
+      since = before
+    }
+
+    if minimum > rule.daily_minimum { plain.kept.add(rule.benefit) }
+    plain.entitlements.push(Entitlement { benefit: rule.benefit, rate, minimum })
+  }
+
+  plain
+}
+
+fn plain_rate(days: Calendar, benefit: Benefit, day: Date) -> DailyRate? {
+  if day.day_number() < days.first { none } else { days.on(day.day_number()).get(benefit) }
+}
+
+test "the timeline agrees with a slow model, and is only cut where something changes" (
+  first: DrawnAward,
+  more: List<DrawnAward>,
+  original: DrawnRules,
+  drawn: List<DrawnAmendment>,
+) {
+  listed = drawn_amendments("2026-04-15", drawn)
+  plan = schedule_of(drawn_awards("2026-04-15", first, more), original.rules(), listed)
+  var previous: PlainDay? = none
+  for segment in segments(plan) {
+    found = PlainDay {
+      amended_on: segment.terms.amended_on,
+      entitlements: segment.daily.entitlements,
+      kept: Set.of(segment.terms.kept),
+    }
+
+    for day in segment.from..=segment.to {
+      expect found == plain_day(plan.calendar, original.rules(), listed, Date.from_day_number(day))
+    }
+
+    expect previous != found
+    previous = found
+  }
+}
+
+fn daily_payments(plan: Schedule) -> List<Settlement> {
+  segments(plan).flat_map(segment => List.filled(segment.day_count(), segment.daily))
+}
+
+test "adding an amendment changes nothing that's paid before it" (
+  first: DrawnAward,
+  more: List<DrawnAward>,
+  original: DrawnRules,
+  added: DrawnAmendment,
+  drawn: List<DrawnAmendment>,
+) {
+  awards = drawn_awards("2026-04-15", first, more)
+  listed = drawn_amendments("2026-04-15", [added] + drawn)
+  with_it = schedule_of(awards, original.rules(), listed)
+  without = schedule_of(awards, original.rules(), listed[1..])
+  days_before = max(listed[0].first_day() - with_it.calendar.first, 0)
+  expect daily_payments(with_it).first_items(days_before)
+    == daily_payments(without).first_items(days_before)
 }
