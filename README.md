@@ -34,6 +34,11 @@ the second:
 It exits with 0 if the comparison passes, 1 if it fails, 2 for a mistake in the options or the files,
 and 3 if the Python module fails or the report can't be written.
 
+A third example has rules and approvals that change on a date. It passes, and its report is
+examples/amended.out.
+
+    tmp/main examples/amended.json --rules examples/amended_rules.json --approved examples/amended_approved.json
+
 ## The three files
 
 Amounts are whole kroner, and every calendar day is paid. The benefits are `sickness`, `parental`,
@@ -48,7 +53,23 @@ Amounts are whole kroner, and every calendar day is paid. The benefits are `sick
   `may` `raise` or `lower` them. `up_to` limits that for each benefit in each month of a case, and
   without it there's no limit. An `up_to` of 0 covers nothing, and `null` is an error. Limits don't
   add up: the approval that covers the most counts. A reference can't be blank, but approvals may
-  share one.
+  share one. An approval may have a `from_month`, a `to_month` or both, written as "2026-03". Both
+  are included, and an end that's left out is open. In any other month, it's as if it weren't listed.
+
+## Amendments
+
+The rules may have a list of `amendments`, in any order. Each has a day, `from`, and a whole
+`precedence`, and is in force until the next begins. The original `precedence` holds before the
+first. No two can have the same day. None of their fields can be `null`, and nor can a month.
+
+If an amendment has `"protects_running": true`, a benefit that's awarded both on its day and on the
+day before keeps the minimum that it had the day before, if that's higher. The kept minimum lasts
+until the benefit has a day's break, or until an amendment that doesn't protect it or that gives at
+least as much. The order is never kept.
+
+Each amendment begins a new segment, and the column `Rules` says which is in force. The comparison
+measures `new_precedence` and `protected_minimums` with each day's order and minimums, kept ones
+included. An amendment approves nothing by itself.
 
 ## What changes
 

@@ -14,3 +14,7 @@ code=0
 compare surprises > out || code=$?
 test "$code" = 1
 diff "$examples/surprises.out" out
+
+"$PROGRAM" "$examples/amended.json" --rules "$examples/amended_rules.json" \
+  --approved "$examples/amended_approved.json" > out
+diff "$examples/amended.out" out
