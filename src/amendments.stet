@@ -8,7 +8,11 @@ import ./rules { Rule, lists_each_benefit_once }
 pub data Amendment { from: Date, precedence: List<Rule>, protects_running: Bool = false }
   where lists_each_benefit_once(precedence), "the precedence has to list each benefit exactly once"
 
-pub fn Amendment.first_day(self) -> DayNumber { @from.day_number() }
+pub fn Amendment.first_day(self) -> DayNumber {
+  claim Date.from_day_number(result) == @from
+
+  @from.day_number()
+}
 
 // The amendments may be in any order.
 pub data RulesFile { precedence: List<Rule>, amendments: List<Amendment> = [] }
@@ -61,5 +65,16 @@ pub fn History.in_force(self, day: Int) -> read Amendment? {
 }
 
 pub fn History.precedence_on(self, day: Int) -> [Rule] {
+  claim lists_each_benefit_once(result)
+  claim if @in_force(day) is none { result == @original }
+  claim if @in_force(day) is some(found) { result == found.precedence }
+
   if @in_force(day) is some(amendment) { amendment.precedence } else { @original }
+}
+
+// The two only differ in amendments that begin after this day.
+pub spec fn History.agrees_until(self, other: History, day: Int) -> Bool {
+  @original == other.original
+    and (every one in @amendments { day < one.first_day() or other.amendments.has(one) })
+    and every one in other.amendments { day < one.first_day() or @amendments.has(one) }
 }

@@ -21,8 +21,14 @@ pub fn Calendar.on(self, day: Int) -> Rates {
   @days[day - @first]
 }
 
+spec fn Calendar.awards(self, benefit: Benefit, day: Int) -> Bool {
+  @first <= day <= @last and @on(day).get(benefit) is not none
+}
+
 // The benefit is awarded both on this day and on the day before, at any rates.
 pub fn Calendar.is_running(self, benefit: Benefit, day: Int) -> Bool {
+  claim result == (@awards(benefit, day - 1) and @awards(benefit, day))
+
   @first < day <= @last
     and @on(day - 1).get(benefit) is not none
     and @on(day).get(benefit) is not none

@@ -13,8 +13,26 @@ pub fn lists_each_benefit_once(precedence: [Rule]) -> Bool {
   Benefit.all.all(benefit => precedence.count(rule => rule.benefit == benefit) == 1)
 }
 
+pub spec fn listed_minimum(precedence: [Rule], benefit: Benefit) -> Int {
+  at = precedence.find_where(rule => rule.benefit == benefit) else return 0
+  precedence[at].daily_minimum
+}
+
+pub proof fn each_rule_gives_its_minimum(precedence: [Rule]) {
+  require lists_each_benefit_once(precedence)
+  claim every rule in precedence {
+    listed_minimum(precedence, rule.benefit) == rule.daily_minimum
+  }
+
+  claim every benefit: Benefit {
+    any rule in precedence { rule.benefit == benefit }
+  }
+
+  prove every benefit: Benefit { precedence.count(rule => rule.benefit == benefit) == 1 }
+}
+
 pub fn minimum_in(precedence: [Rule], benefit: Benefit) -> Kroner {
-  claim precedence.has(Rule { benefit, daily_minimum: result })
+  claim result == listed_minimum(precedence, benefit)
 
   found = precedence.first_where(rule => rule.benefit == benefit)
     else panic("the rules list every benefit")

@@ -1,9 +1,9 @@
 // Says which rules each day of a case is paid by.
-import time { Date, YearMonth }
+import time { Date, DayNumber, YearMonth }
 import ./amendments { History }
 import ./calendar { Calendar, Rates }
 import ./cases { Benefit }
-import ./rules { Rule, Rules, minimum_in }
+import ./rules { Rule, Rules, listed_minimum, minimum_in }
 
 pub data Terms {
   amended_on: Date?,    // when the amendment in force began, or none under the original rules
@@ -25,7 +25,7 @@ pub fn Schedule.on(self, day: Int) -> read Frozen<Terms> {
 spec fn due_minimum(days: Calendar, history: History, benefit: Benefit, day: Int) -> Int {
   decreases day - days.first
 
-  stated = minimum_in(history.precedence_on(day), benefit)
+  stated = listed_minimum(history.precedence_on(day), benefit)
   if not days.is_running(benefit, day) { return stated }
   before = due_minimum(days, history, benefit, day - 1)
   if history.in_force(day) is some(amendment) and amendment.first_day() == day {
@@ -44,7 +44,8 @@ spec fn Terms.are_due(self, days: Calendar, history: History, day: Int) -> Bool 
       rule.daily_minimum == due_minimum(days, history, rule.benefit, day)
     })
     and every benefit: Benefit {
-      @kept.has(benefit) == (due_minimum(days, history, benefit, day) > minimum_in(stated, benefit))
+      @kept.has(benefit)
+        == (due_minimum(days, history, benefit, day) > listed_minimum(stated, benefit))
     }
 }
 
@@ -55,13 +56,24 @@ pub spec fn Schedule.follows(self, history: History) -> Bool {
 pub fn Schedule.of(take days: Calendar, history: History) -> Schedule {
   claim result.calendar == days and result.follows(history)
 
+  proof rules.each_rule_gives_its_minimum(history.precedence_on(days.first))
   var terms = List<Frozen<Terms>>(), current = Frozen.of(stated_terms(history, days.first))
   for day in days.first..days.last + 1 {
+    invariant terms.size == day - days.first
+    invariant every done in days.first..day {
+      terms[done - days.first].are_due(days, history, done)
+    }
+
+    invariant current.are_due(days, history, max(day - 1, days.first))
+
     has_break = current.kept.any(benefit => days.on(day).get(benefit) is none)
     if has_break or history.in_force(day)?.from != current.amended_on {
       current = Frozen.of(next_terms(current, days, history, day))
+    } else if day > days.first {
+      proof terms_last(current, days, history, day)
     }
 
+    prove current.are_due(days, history, day)
     terms.push(current)
   }
 
@@ -79,6 +91,16 @@ fn stated_terms(history: History, day: Int) -> Terms {
 
 // `before` is the terms of the day before.
 fn next_terms(before: Terms, days: Calendar, history: History, day: Int) -> Terms {
+  proved require days.first < day <= days.last, before.are_due(days, history, day - 1)
+  claim result.are_due(days, history, day)
+
+  proof rules.each_rule_gives_its_minimum(history.precedence_on(day))
+  proof rules.each_rule_gives_its_minimum(before.rules.precedence)
+  proof minimum_follows_the_day_before(days, history, day)
+  prove every benefit: Benefit {
+    listed_minimum(before.rules.precedence, benefit) == due_minimum(days, history, benefit, day - 1)
+  }
+
   stated = stated_terms(history, day)
   if history.in_force(day)?.protects_running != true { return stated }
   kept = Benefit.all.filter(
@@ -113,4 +135,90 @@ pub fn Schedule.days_in(self, month: YearMonth) -> List<Day> {
   to = min(month.last_day().day_number(), @calendar.last)
   if from > to { return [] }
   List.filled_by(to - from + 1, at => @day(from + at))
+}
+
+// This holds on every day of an amendment, and not just on its first.
+proof fn minimum_follows_the_day_before(days: Calendar, history: History, day: DayNumber) {
+  decreases day - days.first
+  claim every benefit: Benefit {
+    stated = listed_minimum(history.precedence_on(day), benefit)
+    due_minimum(days, history, benefit, day)
+      == if days.is_running(benefit, day) and history.in_force(day)?.protects_running == true {
+        max(stated, due_minimum(days, history, benefit, day - 1))
+      } else {
+        stated
+      }
+  }
+
+  if day > days.first {
+    minimum_follows_the_day_before(days, history, day - 1)
+    prove history.in_force(day)?.first_day() == day
+      or history.in_force(day) == history.in_force(day - 1)
+  }
+}
+
+// A day has the terms of the day before, unless an amendment begins or a kept minimum ends.
+proof fn terms_last(terms: Terms, days: Calendar, history: History, day: Int) {
+  require days.first < day <= days.last, terms.are_due(days, history, day - 1)
+  require history.in_force(day)?.from == terms.amended_on
+  require every benefit in terms.kept { days.on(day).get(benefit) is not none }
+  claim terms.are_due(days, history, day)
+
+  prove history.in_force(day) == history.in_force(day - 1)
+
+  minimum_follows_the_day_before(days, history, day - 1)
+  prove every benefit: Benefit {
+    due_minimum(days, history, benefit, day) == due_minimum(days, history, benefit, day - 1)
+  }
+}
+
+// A protecting amendment never lowers a running benefit's minimum, on its first day or later.
+pub proof fn protected_minimums_never_fall(
+  plan: Schedule,
+  history: History,
+  benefit: Benefit,
+  day: Int,
+) {
+  require plan.follows(history), plan.calendar.is_running(benefit, day)
+  require history.in_force(day) is some(amendment) and amendment.protects_running
+  claim listed_minimum(plan.on(day).rules.precedence, benefit)
+    >= listed_minimum(plan.on(day - 1).rules.precedence, benefit)
+
+  minimum_follows_the_day_before(plan.calendar, history, day)
+  rules.each_rule_gives_its_minimum(plan.on(day).rules.precedence)
+  rules.each_rule_gives_its_minimum(plan.on(day - 1).rules.precedence)
+}
+
+// A day's order and minimums don't depend on any amendment that begins after it.
+pub proof fn later_amendments_change_no_rules(
+  plan: Schedule,
+  history: History,
+  other_plan: Schedule,
+  other_history: History,
+  day: Int,
+) {
+  require plan.follows(history), other_plan.follows(other_history)
+  require plan.calendar == other_plan.calendar, plan.calendar.first <= day <= plan.calendar.last
+  require history.agrees_until(other_history, day)
+  claim plan.on(day).rules == other_plan.on(day).rules
+
+  later_amendments_change_no_minimum(plan.calendar, history, other_history, day)
+}
+
+proof fn later_amendments_change_no_minimum(
+  days: Calendar,
+  history: History,
+  other: History,
+  day: Int,
+) {
+  require history.agrees_until(other, day)
+  decreases day - days.first
+  claim history.in_force(day) == other.in_force(day)
+  claim every benefit: Benefit {
+    due_minimum(days, history, benefit, day) == due_minimum(days, other, benefit, day)
+  }
+
+  if day > days.first {
+    later_amendments_change_no_minimum(days, history, other, day - 1)
+  }
 }

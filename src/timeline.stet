@@ -1,5 +1,6 @@
 // The new calculation: a case is cut into dated segments, in each of which every day pays the same.
 import time { DayNumber, YearMonth }
+import ./amendments { History }
 import ./calendar
 import ./cases { Benefit }
 import ./offsets { Settlement }
@@ -55,10 +56,31 @@ pub fn segments(plan: Schedule) -> List<Segment> {
 spec fn is_right_for_each_day(segment: Segment, plan: Schedule) -> Bool {
   plan.calendar.first <= segment.from
     and segment.to <= plan.calendar.last
+    and segment.daily == offsets.settle(segment.daily.entitlements)
     and every day in segment.from..=segment.to {
       segment.terms == plan.on(day)
         and segment.daily.entitlements == plan.on(day).rules.entitlements(plan.calendar.on(day))
     }
+}
+
+// An amendment never changes what's paid for a day before it begins.
+pub proof fn later_amendments_change_no_payment(
+  plan: Schedule,
+  history: History,
+  other_plan: Schedule,
+  other_history: History,
+  day: Int,
+) {
+  require plan.follows(history), other_plan.follows(other_history)
+  require plan.calendar == other_plan.calendar, plan.calendar.first <= day <= plan.calendar.last
+  require history.agrees_until(other_history, day)
+  claim every one in segments(plan) {
+    every other in segments(other_plan) {
+      if one.from <= day <= one.to and other.from <= day <= other.to { one.daily == other.daily }
+    }
+  }
+
+  schedule.later_amendments_change_no_rules(plan, history, other_plan, other_history, day)
 }
 
 // What the timeline pays a benefit on the days that are in a month.
