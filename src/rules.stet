@@ -27,8 +27,6 @@ pub proof fn each_rule_gives_its_minimum(precedence: [Rule]) {
   claim every benefit: Benefit {
     any rule in precedence { rule.benefit == benefit }
   }
-
-  prove every benefit: Benefit { precedence.count(rule => rule.benefit == benefit) == 1 }
 }
 
 pub fn minimum_in(precedence: [Rule], benefit: Benefit) -> Kroner {

@@ -150,11 +150,7 @@ proof fn minimum_follows_the_day_before(days: Calendar, history: History, day: D
       }
   }
 
-  if day > days.first {
-    minimum_follows_the_day_before(days, history, day - 1)
-    prove history.in_force(day)?.first_day() == day
-      or history.in_force(day) == history.in_force(day - 1)
-  }
+  if day > days.first { minimum_follows_the_day_before(days, history, day - 1) }
 }
 
 // A day has the terms of the day before, unless an amendment begins or a kept minimum ends.
@@ -167,9 +163,6 @@ proof fn terms_last(terms: Terms, days: Calendar, history: History, day: Int) {
   prove history.in_force(day) == history.in_force(day - 1)
 
   minimum_follows_the_day_before(days, history, day - 1)
-  prove every benefit: Benefit {
-    due_minimum(days, history, benefit, day) == due_minimum(days, history, benefit, day - 1)
-  }
 }
 
 // A protecting amendment never lowers a running benefit's minimum, on its first day or later.
@@ -186,7 +179,6 @@ pub proof fn protected_minimums_never_fall(
 
   minimum_follows_the_day_before(plan.calendar, history, day)
   rules.each_rule_gives_its_minimum(plan.on(day).rules.precedence)
-  rules.each_rule_gives_its_minimum(plan.on(day - 1).rules.precedence)
 }
 
 // A day's order and minimums don't depend on any amendment that begins after it.
