@@ -122,6 +122,7 @@ pub data Day { rates: Rates, rules: read Rules }
 
 pub fn Schedule.day(self, day: Int) -> Day {
   require @calendar.first <= day <= @calendar.last
+  claim result.rates == @calendar.on(day) and result.rules == @on(day).rules
 
   Day { rates: @calendar.on(day), rules: @on(day).rules }
 }
