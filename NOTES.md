@@ -47,6 +47,8 @@ None.
 - Outside its months, an approval is as if it weren't listed, so the report doesn't name it there.
 - Amendments and approvals are checked even if no case reaches their dates. If several days have two
   amendments, the message gives the earliest.
+- An amendment's day or an approval's month may be in any year from 0000 to 9999, since Python never
+  sees them.
 - If `--rules` or `--approved` is given twice, only the last file is read.
 - Text is blank if it's empty or only white space, which includes Unicode's spaces and the
   zero-width ones. In a reference, the direction marks U+200E, U+200F and U+061C count too, since

@@ -54,7 +54,8 @@ Amounts are whole kroner, and every calendar day is paid. The benefits are `sick
   without it there's no limit. An `up_to` of 0 covers nothing, and `null` is an error. Limits don't
   add up: the approval that covers the most counts. A reference can't be blank, but approvals may
   share one. An approval may have a `from_month`, a `to_month` or both, written as "2026-03". Both
-  are included, and an end that's left out is open. In any other month, it's as if it weren't listed.
+  are included, and an end that's left out is open. In any other month, it's as if it weren't
+  listed.
 
 ## Amendments
 
@@ -80,7 +81,7 @@ that:
 | Change | What it does |
 |-|-|
 | `dated_offsets` | A benefit only reduces another on the days that they share, at those days' rates. |
-| `new_precedence` | The order comes from the rules file. The old one is that of the list of benefits above. |
+| `new_precedence` | The order comes from the rules in force on each day. The old one is that of the list of benefits above. |
 | `deduct_once` | Only what a benefit really pays is income, and each krone of it is deducted once at most. |
 | `protected_minimums` | A day's payment up to its minimum is never reduced, and isn't counted as income. A lower rate isn't topped up. |
 
@@ -107,7 +108,14 @@ The timeline:
 - A case is only accepted if no two awards of one benefit share a day.
 - Each day has just the benefits that are awarded on it, once each, at the rates that Python gave
   for that day.
-- Each day of a case is in exactly one segment, which has that day's benefits, rates and minimums.
+- The rules are only accepted if no two amendments share a day, and none is lost in sorting them.
+- Each day has the order of the latest amendment that has begun, or else the original. Its minimums
+  are those that "Amendments" above gives, and one counts as kept just if it's higher than the rules
+  in force give.
+- Each day of a case is in exactly one segment, which has that day's amendment, order, benefits,
+  rates and minimums. So an amendment always begins a segment.
+- An amendment never changes what's paid for a day before it begins.
+- An amendment that protects running benefits never lowers the minimum of one that's running.
 - The same income is never deducted twice: on any day, the offsets that are charged to a benefit
   come to no more than it pays above its minimum.
 - No offset takes a day's payment below its protected minimum.
@@ -119,17 +127,19 @@ The comparison:
 
 - Every monthly payment on either side is compared, once. The old amount is Python's, and the new
   one is the sum of the timeline's days in that month.
-- Each is judged by its own benefit, its own month's days and the given list of approvals.
+- Each is judged by its own benefit, its own month's days with their rules, and the given list of
+  approvals.
+- An approval never covers anything outside its months.
 - The parts of a difference add up to it. Each change's part is just that change's step in the
   model, and the rest is unexplained.
 - The model's steps are the formulas in src/described.stet, which restate "What changes" above.
-  Deducting once never lowers a payment. The new precedence is worth nothing if it's the old one,
-  and so are minimums that are all 0.
+  Deducting once never lowers a payment. The new precedence is worth nothing in a month where
+  every day has the old one, and so are minimums that are all 0 on every day.
 - A payment is `same` or `approved` exactly when neither side departs from the model, and each
-  change that moves it has an approval for that benefit and direction, whose limit is enough.
+  change that moves it has an approval for that benefit, month and direction, whose limit is enough.
 - Any other payment fails exactly when it fell, or has a loss that's unexplained or isn't approved.
   So a reduction only passes if its approved parts equal it to the krone, and if no approval allows
-  lowering a benefit, any fall in it fails.
+  lowering a benefit in a month, any fall in it there fails.
 
 The command:
 
@@ -155,15 +165,20 @@ names that are handed to src/report.stet.
 - That the model's formulas mean what "What changes" says. On generated cases, the shortcut is
   compared with Python, and dated offsets with Python when it's given a day at a time. The new
   precedence is compared with the old one under swapped names, and the last two steps with the
-  timeline, without and with minimums.
+  timeline, without and with minimums. Those two are tried with generated amendments too, which is
+  what shows that an amendment causes no unexplained difference.
+- That the timeline is only cut where something changes. It's compared with a slow model of
+  amendments and kept minimums, which shares no code with src/schedule.stet.
 - Reading the options and the files, and which errors exit with 2 and which with 3. That includes
-  Python's process dying.
+  Python's process dying, the forms of days and months, `null` in a field, and the day that's named
+  when two amendments share one.
 - That an approval has no limit only if its `up_to` was left out. Generated JSON values are tried as
   limits.
 - Printing the report. Generated reports are read back, to check that each month's figure is the sum
   of the printed days, that each verdict follows from the lines below it, and that each finding
-  names just its own case, even if names print alike. The check for a blank reference is compared
-  with what a table prints, for every character.
+  names just its own case, even if names print alike. The column `Rules` is read back too, and the
+  words "down to the kept minimum" are tested by examples. The check for a blank reference is
+  compared with what a table prints, for every character.
 
 The scripts in test/ run the built program. slow/longest_case.sh, with `PROGRAM=tmp/main`, runs five
 benefits from 2024 to 9999, which takes about a minute and 550 MB.
