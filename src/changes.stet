@@ -61,9 +61,7 @@ fn paid_after(change: Change, days: [Day], benefit: Benefit) -> Kroner {
 
   match change {
     :dated_offsets => days.sum(day => less_all_earlier_rates(day.rates, benefit, old_order))
-    :new_precedence => days.sum(day => {
-      less_all_earlier_rates(day.rates, benefit, day.rules.precedence.map(rule => rule.benefit))
-    })
+    :new_precedence => days.sum(day => less_rates_that_precede(day, benefit))
     :deduct_once =>
       days.sum(day => less_unused_income(day.rates, benefit, day.rules, has_minimums: false))
     :protected_minimums =>
@@ -99,6 +97,18 @@ fn less_all_earlier_rates(day: Rates, benefit: Benefit, order: [Benefit]) -> Kro
   claim result == described.by_date(day, benefit, order)
 
   max(rate_of(day, benefit) - earlier_than(benefit, order).sum(source => rate_of(day, source)), 0)
+}
+
+// The same, in the day's own order. It reads the rules, since listing that order for each day is
+// slow.
+fn less_rates_that_precede(day: Day, benefit: Benefit) -> Kroner {
+  claim result == described.by_date(day.rates, benefit, order_on(day))
+
+  precedence = day.rules.precedence
+  at = precedence.find_where(rule => rule.benefit == benefit)
+    else panic("the rules list every benefit")
+  income = precedence[..at].sum(rule => rate_of(day.rates, rule.benefit))
+  max(rate_of(day.rates, benefit) - income, 0)
 }
 
 fn less_unused_income(day: Rates, benefit: Benefit, rules: Rules, has_minimums: Bool) -> Kroner {
