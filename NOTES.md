@@ -2,7 +2,11 @@
 
 ## Open questions
 
-None.
+- Should `--month` pass when the only failed payments are in other months? The ticket has the last
+  line cover the payments that are shown, but SPEC.md and rule 6 have any unaccounted reduction fail
+  the comparison. The rule is kept: the command exits with 1, the last line says FAILED, and a line
+  above it says how many payments failed in other months. The findings and the counts are still the
+  month's. To let a month pass by itself, the owner would have to change rule 6.
 
 ## Rules that must always hold
 
@@ -19,6 +23,10 @@ None.
 11. An amendment never changes what's paid for a day before it begins.
 12. An amendment that protects running benefits never lowers the minimum of one that's running.
 13. An approval never covers anything outside its months.
+14. A day or a monthly payment that `--month` shows has the same amounts, reasons and verdict as in
+    the whole report.
+15. Each benefit's totals in the timeline that `--month` shows add up to its new payment for that
+    month.
 
 ## Other rules
 
@@ -49,14 +57,20 @@ None.
   amendments, the message gives the earliest.
 - An amendment's day or an approval's month may be in any year from 0000 to 9999, since Python never
   sees them.
-- If `--rules` or `--approved` is given twice, only the last file is read.
+- If `--rules`, `--approved` or `--month` is given twice, only the last counts.
+- With `--month`, every case is still worked out in full. So a mistake in a file or a failure of the
+  old module is reported first, even if the month has no payments.
+- A month with no payments exits with 2, even if a payment in another month fails.
+- A payment that only the old module lists keeps its case in that month's report, even if the
+  timeline has no day there.
 - Text is blank if it's empty or only white space, which includes Unicode's spaces and the
   zero-width ones. In a reference, the direction marks U+200E, U+200F and U+061C count too, since
   the report leaves them out. A blank reference is refused even if no case needs its approval.
 - Two names are the same only if they're exactly equal, so "Kari", "kari" and "Kari " all differ. If
   several names are repeated, the message gives the first that comes again.
 - A control character in a name is printed as U+FFFD. If that makes two names print alike, every
-  case in the report gets its place in the file before its name, as in "case 2: Ola".
+  case in the report gets its place in the file before its name, as in "case 2: Ola". That
+  goes by all the cases in the file, including those that `--month` leaves out.
 - Of two approvals that cover the same amount, the report names the first.
 - If only one calculation lists a monthly payment, the other is taken to pay 0.
 - A reduction also fails if it's smaller than the approved changes predict, since part of the
