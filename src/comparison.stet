@@ -136,6 +136,21 @@ fn compare(
   rows
 }
 
+// A payment of 0 counts too.
+pub fn Outcome.has_payment_in(self, month: YearMonth) -> Bool {
+  @rows.any(row => row.month == month)
+}
+
+// Returns just the month's days and payments. They're cut from the whole case, and not worked out
+// again, since a kept minimum depends on earlier months.
+pub fn Outcome.in_month(self, month: YearMonth) -> Outcome {
+  Outcome {
+    name: @name,
+    segments: timeline.cut_to(@segments, month),
+    rows: @rows.filter(row => row.month == month),
+  }
+}
+
 pub spec fn Outcome.has_passed(self) -> Bool {
   every row in @rows { row.difference.verdict() != :failed }
 }

@@ -91,3 +91,14 @@ test "each change is measured with each day's rules, and an amendment approves n
     == [[0, 0, -20 * 620, 0, 20 * 125, 0], [0, 0, 20 * 620, 0, 10 * 200, 0]]
   expect verdicts(outcome) == [:failed, :review]
 }
+
+test "a month has its own payments, even those that only the old module lists" {
+  OldSystem.monthly_payments.answer_next(:ok([
+    OldPayment { month: month("2025-11"), benefit: :disability, amount: 1 },
+  ]))
+  outcome = outcome_of([award(:parental, "2026-11-01", "2026-12-01")])
+  expect outcome.in_month(month("2026-11")).rows == [outcome.rows[1]]
+  expect outcome.in_month(month("2025-11"))
+    == Outcome { name: "Kari", segments: [], rows: [outcome.rows[0]] }
+  expect outcome.has_payment_in(month("2025-11")) and not outcome.has_payment_in(month("2025-12"))
+}

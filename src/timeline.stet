@@ -189,3 +189,17 @@ fn add_days(edit payments: MonthlyPayments, month: YearMonth, day_count: Size, d
     payments.get_or_insert((month, entitlement.benefit), 0) += day_count * daily.paid[at]
   }
 }
+
+// Returns the part of the timeline that's in the month.
+pub fn cut_to(timeline: [Segment], month: YearMonth) -> List<Segment> {
+  first = month.first_day().day_number()
+  last = month.last_day().day_number()
+  var shown = List<Segment>()
+  for segment in timeline {
+    from = max(segment.from, first)
+    to = min(segment.to, last)
+    if from <= to { shown.push(Segment { ..segment, from, to }) }
+  }
+
+  shown
+}

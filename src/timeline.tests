@@ -14,10 +14,12 @@ fn timeline_of(awards: Awards, listed: [Amendment] = []) -> List<Segment> {
   segments(schedule_of(awards, sample_rules(), listed))
 }
 
+fn describe(segment: Segment) -> Text {
+  "{Date.from_day_number(segment.from)} {Date.from_day_number(segment.to)} {segment.daily.paid}"
+}
+
 fn outline(awards: Awards, listed: [Amendment] = []) -> List<Text> {
-  timeline_of(awards, listed).map(segment => {
-    "{Date.from_day_number(segment.from)} {Date.from_day_number(segment.to)} {segment.daily.paid}"
-  })
+  timeline_of(awards, listed).map(describe)
 }
 
 test "an overlap, a new rate and a gap each begin a segment" {
@@ -158,4 +160,24 @@ test "adding an amendment changes nothing that's paid before it" (
   days_before = max(listed[0].first_day() - with_it.calendar.first, 0)
   expect daily_payments(with_it).first_items(days_before)
     == daily_payments(without).first_items(days_before)
+}
+
+test "segments and gaps are cut at a month's edges, and no day is added" {
+  whole = timeline_of([
+    award(:sickness, "2027-12-31", "2028-02-10"),
+    award(:parental, "2028-04-30", "2028-05-01"),
+  ])
+
+  for (shown, expected) in [
+    ("2027-11", ""),
+    ("2027-12", "2027-12-31 2027-12-31 [1000]"),
+    ("2028-01", "2028-01-01 2028-01-31 [1000]"),
+    ("2028-02", "2028-02-01 2028-02-10 [1000], 2028-02-11 2028-02-29 []"),
+    ("2028-03", "2028-03-01 2028-03-31 []"),
+    ("2028-04", "2028-04-01 2028-04-29 [], 2028-04-30 2028-04-30 [800]"),
+    ("2028-05", "2028-05-01 2028-05-01 [800]"),
+    ("2028-12", ""),
+  ] {
+    expect cut_to(whole, month(shown)).map(describe).join(", ") == expected
+  }
 }
