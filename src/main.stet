@@ -1,4 +1,4 @@
-// benefit-periods CASES --rules FILE --approved FILE
+// benefit-periods CASES --rules FILE --approved FILE [--month YYYY-MM]
 //
 // Prints each case's payments as a timeline of dated segments, and checks how they differ from the
 // old module's.
@@ -6,6 +6,7 @@ import cli
 import io
 import json { Json }
 import system
+import time { YearMonth }
 import ./amendments { History, RulesFile }
 import ./approvals { ApprovalFile }
 import ./cases { CaseFile }
@@ -19,10 +20,14 @@ data Options {
   cases: cli.File,
   rules: cli.File,     // the benefits' precedence and protected minimums
   approved: cli.File,  // the list of approved changes
+  month: YearMonth?,   // show just this month, such as 2026-03; a failure in any month still counts
 }
 
 Options is cli.Cli {
-  cases as "CASES", rules as "--rules FILE", approved as "--approved FILE"
+  cases as "CASES",
+  rules as "--rules FILE",
+  approved as "--approved FILE",
+  month as "--month YYYY-MM"
 }
 
 data Failure { exit_code: u8, message: Text }
@@ -62,7 +67,7 @@ fn run(options: Options) -> Bool {
   }
 
   // The report is given every outcome.
-  claim before report.text(reported, _) {
+  claim before report.text(reported, _, _) {
     every comparison.examine(_, _, _) returned outcome { reported.has(outcome) }
   }
 
@@ -104,8 +109,12 @@ fn run(options: Options) -> Bool {
     outcomes.push(outcome)
   }
 
+  if options.month is some(month) and not outcomes.any(outcome => outcome.has_payment_in(month)) {
+    fail Failure { exit_code: bad_input, message: "--month: no case has a payment in {month}" }
+  }
+
   has_amendments = not history.amendments.is_empty()
-  io.write_stdout(report.text(outcomes, has_amendments)) catch e {
+  io.write_stdout(report.text(outcomes, has_amendments, options.month)) catch e {
     fail Failure { exit_code: could_not_finish, message: "the output is incomplete: {e}" }
   }
 

@@ -1,25 +1,40 @@
 // Writes the results as text.
 import printf
-import time { Date }
+import time { Date, YearMonth }
 import unicode
 import ./comparison { Outcome, Row }
 import ./difference { Part, Verdict }
 import ./timeline { Segment }
 
-pub fn text(outcomes: [Outcome], has_amendments: Bool) -> Text {
+// With a month, only that month is shown. The names, and whether the comparison passes, still come
+// from all the outcomes.
+pub fn text(outcomes: [Outcome], has_amendments: Bool, only: YearMonth? = none) -> Text {
   // A finding is traced to its case by name.
   proved require every outcome in outcomes { not outcome.name.is_blank() }
   proved require outcomes.all_distinct(outcome => outcome.name)
 
   names = printed_names(outcomes)
-  var output = ""
+  month = only else return body(outcomes, names, has_amendments) + ending(outcomes, outcomes)
+
+  var shown = List<Outcome>(), shown_names = List<Text>()
   for at, outcome in outcomes {
+    if not outcome.has_payment_in(month) { continue }
+    shown.push(outcome.in_month(month))
+    shown_names.push(names[at])
+  }
+
+  body(shown, shown_names, has_amendments) + ending(shown, outcomes)
+}
+
+fn body(shown: [Outcome], names: [Text], has_amendments: Bool) -> Text {
+  var output = ""
+  for at, outcome in shown {
     output.add("== {names[at]}\n\n")
     output.add(timeline_table(outcome.segments, has_amendments) + "\n")
     output.add(comparison_table(outcome.rows) + "\n")
   }
 
-  output + summary(outcomes, names)
+  output + findings(shown, names)
 }
 
 // Different names print alike if they only differ in their control characters. Then all the cases
@@ -143,7 +158,7 @@ fn signed(amount: Int) -> Text {
   if amount > 0 { "+{amount.with_commas()}" } else { amount.with_commas() }
 }
 
-fn summary(outcomes: [Outcome], names: [Text]) -> Text {
+fn findings(outcomes: [Outcome], names: [Text]) -> Text {
   var output = ""
   for at, outcome in outcomes {
     for row in outcome.rows {
@@ -154,11 +169,25 @@ fn summary(outcomes: [Outcome], names: [Text]) -> Text {
     }
   }
 
-  counts = Verdict.all.map(verdict => {
-    count = outcomes.sum(outcome => outcome.rows.count(row => row.difference.verdict() == verdict))
-    "{count.with_commas()} {verdict.name}"
-  })
+  output
+}
 
-  ending = if comparison.passes(outcomes) { "passed" } else { "FAILED" }
-  output + "The comparison {ending}. Monthly payments: {counts.join(", ")}.\n"
+fn count_of(verdict: Verdict, outcomes: [Outcome]) -> Int {
+  outcomes.sum(outcome => outcome.rows.count(row => row.difference.verdict() == verdict))
+}
+
+// Leaving a failed payment out of the report doesn't make the comparison pass.
+fn ending(shown: [Outcome], whole: [Outcome]) -> Text {
+  has_passed = comparison.passes(whole)
+  var output = ""
+  if not has_passed and comparison.passes(shown) {
+    failures = count_of(:failed, whole).with_noun("payment")
+    output.add(
+      "Not shown: {failures} FAILED outside this month. Run without --month to see which.\n"
+    )
+  }
+
+  counts = Verdict.all.map(verdict => "{count_of(verdict, shown).with_commas()} {verdict.name}")
+  overall = if has_passed { "passed" } else { "FAILED" }
+  output + "The comparison {overall}. Monthly payments: {counts.join(", ")}.\n"
 }
