@@ -193,3 +193,64 @@ test "each finding names its own case's heading, and no other" (
     expect finding.ends_with(printf.replace_control_chars(names[at]))
   }
 }
+
+// A printed timeline with a line for each benefit on each day, and without `Days` and `Total`.
+fn day_by_day(printed: Str, has_amendments: Bool) -> List<(Date, List<Text>)> {
+  var lines = List<(Date, List<Text>)>(), dates = List<Date>(), named = List<Text>()
+  for line in printed.lines()[1..] {
+    var cells = cells_of(line)
+    if not line.starts_with(" ") {
+      dates = date(cells[0]).through(date(cells[1]))
+      cells.remove_range(0, 3)
+      if has_amendments { named = [cells.remove(0)] }
+    }
+
+    if cells != ["no benefit"] { _ = cells.remove(3) }
+    for day in dates { lines.push((day, named + cells)) }
+  }
+
+  lines
+}
+
+test "a month's report has the whole report's days and payments, and its totals add up" (
+  first: DrawnAward,
+  more: List<DrawnAward>,
+  drawn: DrawnRules,
+  later: List<DrawnAmendment>,
+  approvals: List<DrawnApproval>,
+) {
+  awards = drawn_awards("2026-10-15", first, more)
+  history = history_of(drawn.rules(), drawn_amendments("2026-10-15", later))
+  outcome = comparison.examine(Case { name: "Kari", awards }, history, drawn_list(approvals))
+  has_amendments = not later.is_empty()
+  whole = text([outcome], has_amendments)
+  [_, whole_timeline, whole_comparison, whole_ending] =
+    whole.split_text("\n\n").list() else panic("a report has four parts")
+
+  for only in month("2026-09").through(month("2027-02")) {
+    printed = text([outcome], has_amendments, only)
+    expect printed.contains("The comparison passed.") == whole.contains("The comparison passed.")
+    rows = printed_rows(whole_comparison).filter(row => row.key.0 == only)
+    if rows.is_empty() {
+      expect not printed.contains("Kari")
+      continue
+    }
+
+    [_, timeline, compared, ending] =
+      printed.split_text("\n\n").list() else panic("a report has four parts")
+    expect day_by_day(timeline, has_amendments)
+      == day_by_day(whole_timeline, has_amendments).filter(((day, _)) => day.year_month() == only)
+    expect printed_rows(compared) == rows
+    expect Map.of(rows, row => (row.key, row.new_amount)) == paid_in_timeline(timeline, history)
+    expect ending.lines().filter(line => line.ends_with(": Kari"))
+      == whole_ending.lines().filter(line => line.contains(": {only} "))
+
+    counts = ["same", "approved", "review", "FAILED"].map(verdict => {
+      "{rows.count(row => row.verdict == verdict)} {verdict.lower_ascii()}"
+    })
+
+    expect ending.ends_with("Monthly payments: {counts.join(", ")}.\n")
+    expect ending.contains("Not shown")
+      == (whole.contains("The comparison FAILED.") and rows.all(row => row.verdict != "FAILED"))
+  }
+}
