@@ -39,6 +39,23 @@ examples/amended.out.
 
     tmp/main examples/amended.json --rules examples/amended_rules.json --approved examples/amended_approved.json
 
+## One month at a time
+
+`--month` shows just one month. This prints examples/april.out:
+
+    tmp/main examples/cases.json --rules examples/rules.json --approved examples/approved.json --month 2026-04
+
+Segments and gaps are cut at the month's edges, and their `Days` and `Total` are those of the part
+that's shown. The comparisons, the findings and the last line's counts have only that month's
+payments. A case that has none there is left out, though a payment of 0 counts. If no case has one,
+or the month isn't a real one in that form, the command exits with 2 and prints no report.
+
+The option doesn't change whether the comparison passes. If the only failed payments are in other
+months, it still exits with 1, and the report ends like this:
+
+    Not shown: 1 payment FAILED outside this month. Run without --month to see which.
+    The comparison FAILED. Monthly payments: 2 same, 0 approved, 0 review, 0 failed.
+
 ## The three files
 
 Amounts are whole kroner, and every calendar day is paid. The benefits are `sickness`, `parental`,
@@ -181,4 +198,4 @@ names that are handed to src/report.stet.
   compared with what a table prints, for every character.
 
 The scripts in test/ run the built program. slow/longest_case.sh, with `PROGRAM=tmp/main`, runs five
-benefits from 2024 to 9999, which takes about a minute and 550 MB.
+benefits from 2024 to 9999, whole and then for one month. Each run takes about a minute and 550 MB.

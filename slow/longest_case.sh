@@ -1,6 +1,6 @@
 #!/bin/sh
-# Runs the built program, $PROGRAM, on a case that lasts to the last possible day. It takes about a
-# minute.
+# Runs the built program, $PROGRAM, on a case that lasts to the last possible day. It takes about two
+# minutes.
 set -eu
 test_folder=$(cd "$(dirname "$0")/../test" && pwd)
 PROGRAM=$(realpath "$PROGRAM")

@@ -4,11 +4,17 @@ set -eu
 examples=$(dirname "$0")/../examples
 
 compare() {
-  "$PROGRAM" "$examples/$1.json" --rules "$examples/rules.json" --approved "$examples/approved.json"
+  cases=$examples/$1.json
+  shift
+  "$PROGRAM" "$cases" --rules "$examples/rules.json" --approved "$examples/approved.json" "$@"
 }
 
 compare cases > out
 diff "$examples/cases.out" out
+
+compare cases --month 2026-04 > out
+diff "$examples/april.out" out
+"$PROGRAM" --help | grep -e '--month YYYY-MM  show just this month'
 
 code=0
 compare surprises > out || code=$?

@@ -1,7 +1,8 @@
 #!/usr/bin/env python3
 """Runs the built program, $PROGRAM, on a long case, and checks the rules against what it prints.
 
-The case has all five benefits from 2024 to the year that's given, or else to 2223.
+The case has all five benefits from 2024 to the year that's given, or else to 2223. It's run
+whole, and then for its last month.
 """
 
 import json
@@ -67,3 +68,11 @@ for line in comparison.splitlines()[1:]:
     elif "UNEXPLAINED" in line:
         assert month.endswith("-12") and "the old module" in line, f"{month} {line}"
 assert paid_in_months == paid_in_timeline
+
+last_month = f"{LAST_YEAR}-12"
+command = [os.environ["PROGRAM"], "long.json", *options, "--month", last_month]
+ran = subprocess.run(command, capture_output=True, text=True)
+assert ran.returncode == 1, ran.stderr
+_, cut_timeline, cut_comparison, _ = ran.stdout.split("\n\n")
+assert cut_timeline.splitlines()[1].split()[:3] == [f"{last_month}-01", f"{last_month}-31", "31"]
+assert cut_comparison.split("\n", 1)[1].split() == comparison[comparison.index(last_month) :].split()
