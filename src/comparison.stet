@@ -41,8 +41,21 @@ spec fn Outcome.compares(self, old_payments: MonthlyPayments) -> Bool {
     }
 }
 
+// Each new payment is what the timeline pays in its month, and the timeline pays nothing else.
+pub spec fn Outcome.adds_up(self) -> Bool {
+  (every row in @rows {
+    row.difference.new_amount == timeline.paid_in(@segments, row.month, row.benefit)
+  })
+    and every month: YearMonth {
+      every benefit: Benefit {
+        has_row(@rows, month, benefit) or not timeline.is_listed(@segments, month, benefit)
+      }
+    }
+}
+
 pub fn examine(one: Case, history: History, listed: [Approval]) -> Outcome {
   claim if succeeds { result.name == one.name }
+  claim if succeeds { result.adds_up() }
 
   // The timeline and the rows come from one calendar, which has this case's awards at the old
   // rates, and from one schedule of the rules on its days.
@@ -138,12 +151,36 @@ fn compare(
 
 // A payment of 0 counts too.
 pub fn Outcome.has_payment_in(self, month: YearMonth) -> Bool {
+  claim result == any benefit: Benefit { has_row(@rows, month, benefit) }
+
   @rows.any(row => row.month == month)
 }
 
 // Returns just the month's days and payments. They're cut from the whole case, and not worked out
 // again, since a kept minimum depends on earlier months.
 pub fn Outcome.in_month(self, month: YearMonth) -> Outcome {
+  proved require @adds_up()
+  claim result.name == @name
+  claim timeline.is_month_of(result.segments, @segments, month)
+
+  // A row holds its amounts and reasons, and its verdict comes from those alone.
+  claim result.rows == @rows.filter(row => row.month == month)
+
+  // The totals that are shown add up to the new payments, and no benefit is paid without one.
+  claim every row in result.rows {
+    timeline.total_paid(result.segments, row.benefit) == row.difference.new_amount
+  }
+
+  claim every benefit: Benefit {
+    has_row(result.rows, month, benefit) or timeline.total_paid(result.segments, benefit) == 0
+  }
+
+  prove every benefit: Benefit {
+    has_row(@rows, month, benefit) or timeline.paid_in(@segments, month, benefit) == 0
+  } by {
+    timeline.unlisted_is_unpaid(@segments, month, benefit)
+  }
+
   Outcome {
     name: @name,
     segments: timeline.cut_to(@segments, month),

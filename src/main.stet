@@ -71,7 +71,15 @@ fn run(options: Options) -> Bool {
     every comparison.examine(_, _, _) returned outcome { reported.has(outcome) }
   }
 
-  // It passes just if none of them has a payment that fails.
+  // It's given the month that was asked for, in which some case has a payment.
+  claim before report.text(reported, _, only) {
+    only == options.month
+      and if only is some(month) {
+        any outcome in reported { outcome.has_payment_in(month) }
+      }
+  }
+
+  // It passes just if none of them has a payment that fails, whichever month is shown.
   claim if succeeds {
     result == every comparison.examine(_, _, _) returned outcome { outcome.has_passed() }
   }
@@ -97,6 +105,7 @@ fn run(options: Options) -> Bool {
   for at, one in case_file.cases {
     invariant every done in case_file.cases[..at] { comparison.examine(done) returned _ }
     invariant outcomes.size == at
+    invariant every done in outcomes { done.adds_up() }
     invariant every done in 0..at { outcomes[done].name == case_file.cases[done].name }
 
     outcome = comparison.examine(one, history, approval_file.approved) catch e {

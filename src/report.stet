@@ -12,6 +12,16 @@ pub fn text(outcomes: [Outcome], has_amendments: Bool, only: YearMonth? = none) 
   // A finding is traced to its case by name.
   proved require every outcome in outcomes { not outcome.name.is_blank() }
   proved require outcomes.all_distinct(outcome => outcome.name)
+  proved require every outcome in outcomes { outcome.adds_up() }
+
+  // The tables are made of the outcomes as they are, or of each one's part that has the month.
+  claim before body(tabled, _, _) {
+    if only is some(month) {
+      tabled == outcomes.filter(one => one.has_payment_in(month)).map(one => one.in_month(month))
+    } else {
+      tabled == outcomes
+    }
+  }
 
   names = printed_names(outcomes)
   month = only else return body(outcomes, names, has_amendments) + ending(outcomes, outcomes)

@@ -93,6 +93,18 @@ pub spec fn is_listed(timeline: [Segment], month: YearMonth, benefit: Benefit) -
   any segment in timeline { segment.days_in(month) > 0 and segment.daily.lists(benefit) }
 }
 
+pub proof fn unlisted_is_unpaid(timeline: [Segment], month: YearMonth, benefit: Benefit) {
+  claim is_listed(timeline, month, benefit) or paid_in(timeline, month, benefit) == 0
+
+  prove every segment in timeline {
+    segment.daily.lists(benefit) or segment.daily.paid_to(benefit) == 0
+  }
+
+  if timeline.size > 0 {
+    unlisted_is_unpaid(timeline[..timeline.size - 1], month, benefit)
+  }
+}
+
 spec fn Segment.days_in(self, month: YearMonth) -> Int {
   calendar.dates_in(month, @from, @to + 1).size
 }
@@ -190,12 +202,53 @@ fn add_days(edit payments: MonthlyPayments, month: YearMonth, day_count: Size, d
   }
 }
 
+// `shown` has just those days of `whole` that are in the month, with their rules and payments.
+pub spec fn is_month_of(shown: [Segment], whole: [Segment], month: YearMonth) -> Bool {
+  has_the_days = every day: DayNumber {
+    shown.count(part => part.from <= day <= part.to)
+      == if calendar.is_in(month, day) {
+        whole.count(segment => segment.from <= day <= segment.to)
+      } else {
+        0
+      }
+  }
+
+  has_the_days and every part in shown {
+    any segment in whole {
+      segment.from <= part.from
+        and part.to <= segment.to
+        and part.terms == segment.terms
+        and part.daily == segment.daily
+    }
+  }
+}
+
+// The sum of a benefit's totals, over all of each segment's days.
+pub spec fn total_paid(timeline: [Segment], benefit: Benefit) -> Int {
+  timeline.sum(segment => (segment.to - segment.from + 1) * segment.daily.paid_to(benefit))
+}
+
 // Returns the part of the timeline that's in the month.
 pub fn cut_to(timeline: [Segment], month: YearMonth) -> List<Segment> {
+  claim is_month_of(result, timeline, month)
+  claim every benefit: Benefit {
+    total_paid(result, benefit) == paid_in(timeline, month, benefit)
+  }
+
   first = month.first_day().day_number()
   last = month.last_day().day_number()
   var shown = List<Segment>()
-  for segment in timeline {
+  for at, segment in timeline {
+    invariant is_month_of(shown, timeline[..at], month)
+    invariant every benefit: Benefit {
+      total_paid(shown, benefit) == paid_in(timeline[..at], month, benefit)
+    }
+
+    proof calendar.dates_are_a_range(month, segment.from, segment.to)
+    prove every day: DayNumber { calendar.is_in(month, day) == (first <= day <= last) } by {
+      calendar.month_is_a_range(month, day)
+    }
+
     from = max(segment.from, first)
     to = min(segment.to, last)
     if from <= to { shown.push(Segment { ..segment, from, to }) }
