@@ -177,8 +177,6 @@ pub fn Outcome.in_month(self, month: YearMonth) -> Outcome {
 
   prove every benefit: Benefit {
     has_row(@rows, month, benefit) or timeline.paid_in(@segments, month, benefit) == 0
-  } by {
-    timeline.unlisted_is_unpaid(@segments, month, benefit)
   }
 
   Outcome {

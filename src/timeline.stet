@@ -93,18 +93,6 @@ pub spec fn is_listed(timeline: [Segment], month: YearMonth, benefit: Benefit) -
   any segment in timeline { segment.days_in(month) > 0 and segment.daily.lists(benefit) }
 }
 
-pub proof fn unlisted_is_unpaid(timeline: [Segment], month: YearMonth, benefit: Benefit) {
-  claim is_listed(timeline, month, benefit) or paid_in(timeline, month, benefit) == 0
-
-  prove every segment in timeline {
-    segment.daily.lists(benefit) or segment.daily.paid_to(benefit) == 0
-  }
-
-  if timeline.size > 0 {
-    unlisted_is_unpaid(timeline[..timeline.size - 1], month, benefit)
-  }
-}
-
 spec fn Segment.days_in(self, month: YearMonth) -> Int {
   calendar.dates_in(month, @from, @to + 1).size
 }
