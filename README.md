@@ -158,15 +158,25 @@ The comparison:
   So a reduction only passes if its approved parts equal it to the krone, and if no approval allows
   lowering a benefit in a month, any fall in it there fails.
 
+With `--month`:
+
+- The cases that are shown are just those with a payment in the month, in their order. No report is
+  made if there are none.
+- A timeline has just the case's days in that month, each in one segment, with the same rules, rates,
+  payments and offsets as in the whole timeline.
+- A comparison has just that month's payments, with the same amounts, reasons and verdicts.
+- Each benefit's totals in the timeline that's shown add up to its new payment for that month.
+
 The command:
 
 - Once the options are accepted, it exits with 0 only if every case in the file was examined, with
-  the given rules and approvals, and no payment failed. It exits with 1 only if one did.
+  the given rules and approvals, and no payment failed. It exits with 1 only if one did. That
+  includes the cases and payments that `--month` leaves out.
 - A report is only made of cases whose names are all different, and not blank. The search for a
   repeated name only gives one that two cases really have.
 
 The proofs begin with what was read from the files and from Python, and end with the figures and
-names that are handed to src/report.stet.
+names that src/report.stet turns into text.
 
 ## What's checked on every run
 
@@ -196,6 +206,9 @@ names that are handed to src/report.stet.
   names just its own case, even if names print alike. The column `Rules` is read back too, and the
   words "down to the kept minimum" are tested by examples. The check for a blank reference is
   compared with what a table prints, for every character.
+- Printing one month. Generated reports are compared with the whole report, day by day and payment by
+  payment, along with their findings and last lines. Examples test that cases keep their printed
+  names, and that a month with a payment isn't refused.
 
 The scripts in test/ run the built program. slow/longest_case.sh, with `PROGRAM=tmp/main`, runs five
 benefits from 2024 to 9999, whole and then for one month. Each run takes about a minute and 550 MB.
