@@ -117,8 +117,12 @@ December, which the model knows nothing about.
 
 ## What's proved
 
-These hold for any answers that Python gives, and any three files that are accepted. They're about
-runs that finish: it isn't proved that a run can't panic or run out of memory.
+These hold for any answers that Python gives, and any three files that are accepted. It isn't proved
+that good files are accepted, or that a run can't panic, hang or run out of memory.
+
+The proofs begin after the files are read, and end before the report is printed. So they leave out
+what's worked out while printing, which is only tested: the columns `Days`, `Total` and
+`Difference`, the amounts marked NOT APPROVED, the printed names, the findings and the last line.
 
 The timeline:
 
@@ -127,8 +131,8 @@ The timeline:
   for that day.
 - The rules are only accepted if no two amendments share a day, and none is lost in sorting them.
 - Each day has the order of the latest amendment that has begun, or else the original. Its minimums
-  are those that "Amendments" above gives, and one counts as kept just if it's higher than the rules
-  in force give.
+  follow "Amendments" above. A minimum counts as kept exactly when it's higher than the one in the
+  rules in force.
 - Each day of a case is in exactly one segment, which has that day's amendment, order, benefits,
   rates and minimums. So an amendment always begins a segment.
 - An amendment never changes what's paid for a day before it begins.
@@ -138,25 +142,26 @@ The timeline:
 - No offset takes a day's payment below its protected minimum.
 - A benefit is only reduced by an earlier one that's awarded on the same day. It's reduced until it
   reaches its minimum, or the earlier income is used up.
-- Raising a minimum never lowers a day's total.
+- Raising a minimum never lowers a day's total, though it can lower another benefit's payment.
 
 The comparison:
 
 - Every monthly payment on either side is compared, once. The old amount is Python's, and the new
   one is the sum of the timeline's days in that month.
 - Each is judged by its own benefit, its own month's days with their rules, and the given list of
-  approvals.
+  approvals. A change's gains and losses on the days of that month are netted first.
 - An approval never covers anything outside its months.
 - The parts of a difference add up to it. Each change's part is just that change's step in the
   model, and the rest is unexplained.
 - The model's steps are the formulas in src/described.stet, which restate "What changes" above.
-  Deducting once never lowers a payment. The new precedence is worth nothing in a month where
-  every day has the old one, and so are minimums that are all 0 on every day.
+- No reduction is put down to `deduct_once`. Nothing is put down to `new_precedence` in a month that
+  only has the old order, or to `protected_minimums` in one whose minimums are all 0.
 - A payment is `same` or `approved` exactly when neither side departs from the model, and each
   change that moves it has an approval for that benefit, month and direction, whose limit is enough.
-- Any other payment fails exactly when it fell, or has a loss that's unexplained or isn't approved.
-  So a reduction only passes if its approved parts equal it to the krone, and if no approval allows
-  lowering a benefit in a month, any fall in it there fails.
+- Any other payment fails exactly when it's below the old one, or a part of its difference is a loss
+  that's unexplained or isn't fully approved.
+- So a reduction only passes if its approved parts equal it to the krone. With no approval to lower
+  that benefit in that month, it always fails.
 
 With `--month`:
 
@@ -165,18 +170,16 @@ With `--month`:
 - A timeline has just the case's days in that month, each in one segment, with the same rules, rates,
   payments and offsets as in the whole timeline.
 - A comparison has just that month's payments, with the same amounts, reasons and verdicts.
-- Each benefit's totals in the timeline that's shown add up to its new payment for that month.
+- Each benefit's daily payments in the timeline that's shown add up to its new payment for that
+  month.
 
 The command:
 
 - Once the options are accepted, it exits with 0 only if every case in the file was examined, with
   the given rules and approvals, and no payment failed. It exits with 1 only if one did. That
   includes the cases and payments that `--month` leaves out.
-- A report is only made of cases whose names are all different, and not blank. The search for a
-  repeated name only gives one that two cases really have.
-
-The proofs begin with what was read from the files and from Python, and end with the figures and
-names that src/report.stet turns into text.
+- A report is only made if no name is blank, and no two are exactly equal. Names can still look
+  alike, as "Kari" and "Kari " do. A name is only found to be repeated if two cases have it.
 
 ## What's checked on every run
 
@@ -203,9 +206,9 @@ names that src/report.stet turns into text.
   limits.
 - Printing the report. Generated reports are read back, to check that each month's figure is the sum
   of the printed days, that each verdict follows from the lines below it, and that each finding
-  names just its own case, even if names print alike. The column `Rules` is read back too, and the
-  words "down to the kept minimum" are tested by examples. The check for a blank reference is
-  compared with what a table prints, for every character.
+  names just its own case, even if names only differ in control characters. The column `Rules` is
+  read back too, and the words "down to the kept minimum" are tested by examples. The check for a
+  blank reference is compared with what a table prints, for every character.
 - Printing one month. Generated reports are compared with the whole report, day by day and payment by
   payment, along with their findings and last lines. Examples test that cases keep their printed
   names, and that a month with a payment isn't refused.
