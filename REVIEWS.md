@@ -50,3 +50,47 @@ another is given.
 8. **Should a month pass if only other months fail?** This is the open question in NOTES.md. The
    ticket has the last line cover the payments that are shown, but it says FAILED, and the command
    exits with 1. If the month has a failure of its own, the others aren't mentioned.
+
+## 2027-01-07, a second review, at ce0b99b
+
+**No bug found.** This review looked where the first didn't.
+
+### What was tried
+
+- Spacing: every table in 300 generated reports, with 1,800 cases, whole and with `--month`. Each
+  column was aligned, and just as wide as its rows need.
+- Changing one thing in those files. The report stayed the same with awards split into renewals and
+  shuffled, amendments reversed and approvals listed twice. A case gave the same tables alone. More
+  approvals never failed a payment, and higher minimums never lowered a day's total.
+- An altered old module, in a copy of the project: 29 odd answers and failures, such as fractions,
+  huge amounts, a 13th month, printing, reading input and `sys.exit(0)`. Each did as NOTES.md says,
+  though Python's `True` counts as the integer 1.
+- Other spellings of numbers, days and benefits, fields of the wrong type, a byte-order mark, deep
+  nesting, direction overrides, line separators, and names that imitate the report.
+- The surroundings: an empty or odd environment, closed standard streams, few file descriptors,
+  little memory, a link to the program, and files replaced during a run. Four signals each stopped
+  both the command and Python at once, with no report.
+- Size: 80,000 one-day cases took 2 s, and 200 year-long cases with 10,000 approvals took 3 s. For
+  500 such cases, 50,000 amendments outside their days added 0.4 s to 4.1 s.
+
+### For the owner to decide
+
+These are in addition to the eight above.
+
+9. **Should the command notice that the old module has been edited?** It runs the copy that
+   `stet build` made, which README.md doesn't say. With `month == 12` changed to `month == 4` in
+   legacy/monthly_benefits.py, the first example still passes, with no warning. After a new build it
+   fails two payments.
+10. **Should the comparison pass if the old module lists no payments?** NOTES.md takes a missing
+    payment to be 0, so every payment looks like an increase. With `monthly_payments` altered to
+    return `{}`, Sofie's case from examples/surprises.json, which should fail, has two payments for
+    review and exits with 0. The module as it's committed never leaves a payment out.
+11. **Should a Python that can't start exit with 3?** Copy tmp/main without tmp/main.foreign, or allow
+    it just 12 open files. Stet's runtime then says that the module can't start, and exits with 2,
+    which README.md gives for a mistake in the options or the files. README.md doesn't mention that
+    folder, though the build and the message about the missing folder do.
+12. **Should a payment fail if it's the same as before?** Take sickness, parental and unemployment for
+    March 2026, each on 365,000, in the old order, with a parental minimum of 800. Approve every
+    raise and nothing else. Unemployment is 0 on both sides, but FAILED, since `deduct_once` adds
+    13,020 and `protected_minimums` takes it back. That follows README.md, but passing it takes an
+    approval to lower unemployment, which could then cover a real cut in another case.
