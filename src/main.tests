@@ -1,5 +1,6 @@
 // These tests run the real main, and the real Python module, on a simulated machine.
 import server/scenarios { CommandResult, run_command, write_file }
+import ./cases { Award }
 
 const example_cases: Str = embed "../examples/cases.json"
 const example_surprises: Str = embed "../examples/surprises.json"
@@ -817,5 +818,57 @@ test "a case that would be left out is still checked and worked out" with scenar
 
     write_files([karis_spring(), sofies_winter(), sofies_winter()], old_order(), [])
     expect run_month(month) == refused(`cases: two cases have the name "Sofie"`)
+  })
+}
+
+// The real old module, but with these payments left out of its answers.
+type ForgetfulModule { left_out: List<Text> }
+
+ForgetfulModule is OldSystem {
+  forward daily_rates
+
+  fn monthly_payments(self, awards: [Award]) -> OldSystem.monthly_payments {
+    answer = OldSystem.monthly_payments(awards)
+    :ok(listed) = answer else return answer
+    :ok(listed.filter(one => not @left_out.has("{one.month} {one.benefit.name}")))
+  }
+}
+
+fn sofie_with_parental_from(from: Str) -> Text {
+  case_json("Sofie", [
+    award_json("parental", from, "2026-12-31"),
+    half_sick("2026-12-07", "2026-12-31"),
+  ])
+}
+
+fn sofie_lacks(payment: Str) -> CommandResult {
+  CommandResult {
+    exit_code: 3,
+    stderr: "benefit-periods: Sofie: the old module failed: it listed no payment for {payment}\n",
+  }
+}
+
+test "a case that should fail doesn't pass if the old module lists no payments"
+    with scenarios,
+      OldSystem = ForgetfulModule { left_out: ["2026-12 sickness", "2026-12 parental"] } {
+  with_examples(() => {
+    listed = [sick_for_ten_days("Ola"), sofie_with_parental_from("2026-12-01")]
+    expect run_on(listed, old_order(), [dates_raise_parental]) == sofie_lacks("2026-12 sickness")
+  })
+}
+
+test "a payment that's missing in another month stops the report too"
+    with scenarios, OldSystem = ForgetfulModule { left_out: ["2026-12 parental"] } {
+  with_examples(() => {
+    write_files([sofie_with_parental_from("2026-11-01")], old_order(), [dates_raise_parental])
+    expect run_month(each("2026-11", "2062-03")) == sofie_lacks("2026-12 parental")
+  })
+}
+
+test "the old module has to list a payment of 0"
+    with scenarios, OldSystem = ForgetfulModule { left_out: ["2026-11 parental"] } {
+  with_examples(() => {
+    awards = ["sickness", "parental"].map(one => award_json(one, "2026-11-01", "2026-11-30"))
+    expect run_on([case_json("Sofie", awards)], old_order(), []) == sofie_lacks("2026-11 parental")
   })
 }
