@@ -1,9 +1,9 @@
 // Runs a case through both calculations, and compares them for each benefit in each month.
-import time { YearMonth }
+import time { DayNumber, YearMonth }
 import ./amendments { History }
 import ./approvals { Approval }
 import ./calendar { Calendar }
-import ./cases { Benefit, Case, Kroner, Name }
+import ./cases { Award, Benefit, Case, Kroner, Name }
 import ./changes { Stages }
 import ./difference { Difference }
 import ./old_system { MonthlyPayments }
@@ -53,9 +53,31 @@ pub spec fn Outcome.adds_up(self) -> Bool {
     }
 }
 
+// There's a payment of each award's benefit in each month in which that award has a day.
+spec fn has_every_payment(payments: MonthlyPayments, awards: [Award]) -> Bool {
+  every award in awards {
+    every month: YearMonth {
+      every day: DayNumber {
+        if award.has_day(day) and calendar.is_in(month, day) {
+          payments.has((month, award.benefit))
+        }
+      }
+    }
+  }
+}
+
+// Python was asked about the case's awards, and left none of their payments out.
+pub spec fn was_answered_in_full(one: Case) -> Bool {
+  any old_system.monthly_payments(_) returned old_payments {
+    old_system.gave_payments(one.awards, old_payments)
+      and has_every_payment(old_payments, one.awards)
+  }
+}
+
 pub fn examine(one: Case, history: History, listed: [Approval]) -> Outcome {
   claim if succeeds { result.name == one.name }
   claim if succeeds { result.adds_up() }
+  claim if succeeds { was_answered_in_full(one) }
 
   // The timeline and the rows come from one calendar, which has this case's awards at the old
   // rates, and from one schedule of the rules on its days.

@@ -6,7 +6,7 @@ import ./helpers {
   DrawnAmendment, DrawnAward, DrawnRules, award, date, drawn_amendments, drawn_awards, history_of,
   month, sample_rules,
 }
-import ./old_system { OldPayment, OldSystem }
+import ./old_system { OldPayment, OldSystem, OldSystemError }
 import ./rules
 
 fn everything_approved() -> List<Approval> {
@@ -46,6 +46,26 @@ test "an increase that nothing accounts for passes, however large" {
   outcome = outcome_of([award(:sickness, "2026-03-01", "2026-03-31")])
   expect verdicts(outcome) == [:review] and outcome.rows[0].difference.new_amount == 31_000
   expect passes([outcome])
+}
+
+// Which of a case's payments to leave out, by their places in its comparison.
+type Place = Int where 0 <= it <= 7
+
+test "whichever payments are left out, the first in the comparison is named" (
+  first: DrawnAward,
+  more: List<DrawnAward>,
+  place: Place,
+  other_places: List<Place>,
+) {
+  awards = drawn_awards("2026-11-20", first, more)
+  whole = outcome_of(awards).rows.map(row => {
+    OldPayment { month: row.month, benefit: row.benefit, amount: row.difference.old_amount }
+  })
+
+  left_out = ([place] + other_places).map(at => at % whole.size).sorted().map(at => whole[at])
+  OldSystem.monthly_payments.answer_next(:ok(whole.filter(one => not left_out.has(one)).reversed()))
+  message = "it listed no payment for {left_out[0].month} {left_out[0].benefit.name}"
+  expect outcome_of(awards) fails OldSystemError { message }
 }
 
 test "outside December, a list that approves everything leaves nothing over" (

@@ -66,6 +66,13 @@ fn run(options: Options) -> Bool {
     }
   }
 
+  // There's no report unless the old module listed every payment that's awarded, in every case.
+  claim before report.text(_, _, _) {
+    any read<CaseFile>(file) returned found {
+      file == options.cases and every one in found.cases { comparison.was_answered_in_full(one) }
+    }
+  }
+
   // The report is given every outcome.
   claim before report.text(reported, _, _) {
     every comparison.examine(_, _, _) returned outcome { reported.has(outcome) }
