@@ -27,6 +27,8 @@
     the whole report.
 15. Each benefit's totals in the timeline that `--month` shows add up to its new payment for that
     month.
+16. No report is made unless the old module listed a payment for every benefit and month that's
+    awarded.
 
 ## Other rules
 
@@ -72,7 +74,7 @@
   case in the report gets its place in the file before its name, as in "case 2: Ola". That
   goes by all the cases in the file, including those that `--month` leaves out.
 - Of two approvals that cover the same amount, the report names the first.
-- If only one calculation lists a monthly payment, the other is taken to pay 0.
+- If only the old module lists a monthly payment, the new calculation is taken to pay 0.
 - A reduction also fails if it's smaller than the approved changes predict, since part of the
   difference is then unaccounted for.
 - A file with no cases, or a case with no awards, is refused. An empty list of approvals is allowed.

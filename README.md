@@ -34,6 +34,11 @@ the second:
 It exits with 0 if the comparison passes, 1 if it fails, 2 for a mistake in the options or the files,
 and 3 if the Python module fails or the report can't be written.
 
+The old module has to list a payment, even of 0, for each benefit in each month in which that benefit
+has a day. If it leaves any out, the command exits with 3 and prints no report, even if `--month` is
+for another month. The message names the case, and the missing payment that would have come first in
+its comparison.
+
 A third example has rules and approvals that change on a date. It passes, and its report is
 examples/amended.out.
 
@@ -178,6 +183,8 @@ The command:
 - Once the options are accepted, it exits with 0 only if every case in the file was examined, with
   the given rules and approvals, and no payment failed. It exits with 1 only if one did. That
   includes the cases and payments that `--month` leaves out.
+- A report is only made if Python listed a payment for every benefit and month that's awarded, in
+  every case, whichever month is shown.
 - A report is only made if no name is blank, and no two are exactly equal. Names can still look
   alike, as "Kari" and "Kari " do. A name is only found to be repeated if two cases have it.
 
@@ -185,7 +192,8 @@ The command:
 
 - That no name or reference is blank, as the files are read. An approved amount can only hold a
   reference that has passed that check.
-- The range and the number of Python's rates, and that it pays no benefit twice in a month.
+- The range and the number of Python's rates, and that it leaves out no payment and pays no benefit
+  twice in a month.
 - That the model begins at Python's payment, and ends at the timeline's. A disagreement is reported
   as unexplained.
 
@@ -202,6 +210,7 @@ The command:
 - Reading the options and the files, and which errors exit with 2 and which with 3. That includes
   Python's process dying, the forms of days and months, `null` in a field, and the day that's named
   when two amendments share one.
+- Which missing payment is named. Generated cases are tried with some of their payments left out.
 - That an approval has no limit only if its `up_to` was left out. Generated JSON values are tried as
   limits.
 - Printing the report. Generated reports are read back, to check that each month's figure is the sum

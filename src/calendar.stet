@@ -21,7 +21,7 @@ pub fn Calendar.on(self, day: Int) -> Rates {
   @days[day - @first]
 }
 
-spec fn Calendar.awards(self, benefit: Benefit, day: Int) -> Bool {
+pub spec fn Calendar.awards(self, benefit: Benefit, day: Int) -> Bool {
   @first <= day <= @last and @on(day).get(benefit) is not none
 }
 

@@ -3,10 +3,10 @@ import time { DayNumber, YearMonth }
 import ./amendments { History }
 import ./approvals { Approval }
 import ./calendar { Calendar }
-import ./cases { Award, Benefit, Case, Kroner, Name }
+import ./cases { Award, Benefit, Case, Name }
 import ./changes { Stages }
 import ./difference { Difference }
-import ./old_system { MonthlyPayments }
+import ./old_system { MonthlyPayments, OldSystemError }
 import ./schedule { Schedule }
 import ./timeline { Segment }
 
@@ -36,7 +36,7 @@ spec fn Outcome.compares(self, old_payments: MonthlyPayments) -> Bool {
   })
     and @rows.all_distinct(row => (row.month, row.benefit))
     and every row in @rows {
-      row.difference.old_amount == (old_payments.get((row.month, row.benefit)) else 0)
+      row.difference.old_amount == old_payments.get((row.month, row.benefit))
         and row.difference.new_amount == timeline.paid_in(@segments, row.month, row.benefit)
     }
 }
@@ -105,41 +105,74 @@ pub fn examine(one: Case, history: History, listed: [Approval]) -> Outcome {
   segments = timeline.segments(plan)
   old_payments = old_system.monthly_payments(one.awards)
   rows = compare(old_payments, timeline.monthly_payments(segments), plan, listed)
+  proof no_award_is_missed(one.awards, plan, segments, old_payments)
   Outcome { name: one.name, segments, rows }
 }
 
-// A side that doesn't list a payment pays nothing.
-fn amount_in(payments: MonthlyPayments, month: YearMonth, benefit: Benefit) -> Kroner {
-  payments.get((month, benefit)) else 0
+proof fn no_award_is_missed(
+  awards: [Award],
+  plan: Schedule,
+  segments: [Segment],
+  payments: MonthlyPayments,
+) {
+  require plan.calendar.spans(awards), plan.calendar.has_benefits_of(awards)
+  require timeline.is_timeline_of(segments, plan)
+  require every month: YearMonth {
+    every benefit: Benefit {
+      if timeline.is_listed(segments, month, benefit) { payments.has((month, benefit)) }
+    }
+  }
+
+  claim has_every_payment(payments, awards)
+
+  prove every benefit: Benefit {
+    every month: YearMonth {
+      every day: DayNumber {
+        if plan.calendar.awards(benefit, day) and calendar.is_in(month, day) {
+          timeline.is_listed(segments, month, benefit)
+        }
+      }
+    }
+  } by {
+    timeline.lists_what_is_awarded(segments, plan, benefit, month, day)
+  }
 }
 
+// Fails at the first payment that the old module left out. For one that only the old module lists,
+// the new amount is 0.
 fn compare(
   old_payments: MonthlyPayments,
   new_payments: MonthlyPayments,
   plan: Schedule,
   listed: [Approval],
 ) -> List<Row> {
-  // No payment on either side is skipped, and each is compared at its real amount.
-  claim every key, _ in old_payments {
-    any row in result { (row.month, row.benefit) == key }
+  claim succeeds == every key, _ in new_payments { old_payments.has(key) }
+
+  // No payment on either side is skipped or made up, and each is compared at its real amount.
+  claim if succeeds {
+    every key, _ in old_payments {
+      any row in result { (row.month, row.benefit) == key }
+    }
   }
 
-  claim every key, _ in new_payments {
-    any row in result { (row.month, row.benefit) == key }
+  claim if succeeds {
+    every key, _ in new_payments {
+      any row in result { (row.month, row.benefit) == key }
+    }
   }
 
-  claim every row in result {
-    row.difference.old_amount == (old_payments.get((row.month, row.benefit)) else 0)
-      and row.difference.new_amount == (new_payments.get((row.month, row.benefit)) else 0)
+  claim if succeeds {
+    every row in result {
+      row.difference.old_amount == old_payments.get((row.month, row.benefit))
+        and row.difference.new_amount == (new_payments.get((row.month, row.benefit)) else 0)
+    }
   }
 
-  // Nor is any made up or repeated.
-  claim every row in result {
-    old_payments.has((row.month, row.benefit)) or new_payments.has((row.month, row.benefit))
+  // Nor is any repeated.
+  claim if succeeds { result.all_distinct(row => (row.month, row.benefit)) }
+  claim if succeeds {
+    every row in result { row.is_judged(plan, listed) }
   }
-
-  claim result.all_distinct(row => (row.month, row.benefit))
-  claim every row in result { row.is_judged(plan, listed) }
 
   keys = old_payments.keys() + new_payments.keys().filter(key => not old_payments.has(key))
   prove old_payments.keys().all_distinct(key => key)
@@ -152,14 +185,15 @@ fn compare(
     invariant rows.size == at
     invariant every done in 0..at { (rows[done].month, rows[done].benefit) == in_order[done] }
     invariant every row in rows {
-      row.difference.old_amount == (old_payments.get((row.month, row.benefit)) else 0)
+      row.difference.old_amount == old_payments.get((row.month, row.benefit))
         and row.difference.new_amount == (new_payments.get((row.month, row.benefit)) else 0)
     }
 
     invariant every row in rows { row.is_judged(plan, listed) }
 
-    old_amount = amount_in(old_payments, month, benefit)
-    new_amount = amount_in(new_payments, month, benefit)
+    old_amount = old_payments.get((month, benefit))
+      else fail OldSystemError { message: "it listed no payment for {month} {benefit.name}" }
+    new_amount = new_payments.get((month, benefit)) else 0
     model = changes.stages(plan.days_in(month), benefit)
     rows.push(Row {
       month,

@@ -34,15 +34,18 @@ test "no approval covers the old module's December exception" {
   expect not passes([outcome_of([award(:parental, "2026-11-01", "2026-11-01")]), outcome])
 }
 
-test "a payment that only one side makes is compared with nothing" {
+test "a payment that only the old module makes is compared with nothing" {
   OldSystem.monthly_payments.answer_next(:ok([
     OldPayment { month: month("2025-01"), benefit: :disability, amount: 1 },
+    OldPayment { month: month("2026-11"), benefit: :parental, amount: 0 },
   ]))
   expect verdicts(outcome_of([award(:parental, "2026-11-01", "2026-11-30")])) == [:failed, :review]
 }
 
 test "an increase that nothing accounts for passes, however large" {
-  OldSystem.monthly_payments.answer_next(:ok([]))
+  OldSystem.monthly_payments.answer_next(:ok([
+    OldPayment { month: month("2026-03"), benefit: :sickness, amount: 0 },
+  ]))
   outcome = outcome_of([award(:sickness, "2026-03-01", "2026-03-31")])
   expect verdicts(outcome) == [:review] and outcome.rows[0].difference.new_amount == 31_000
   expect passes([outcome])
@@ -115,6 +118,8 @@ test "each change is measured with each day's rules, and an amendment approves n
 test "a month has its own payments, even those that only the old module lists" {
   OldSystem.monthly_payments.answer_next(:ok([
     OldPayment { month: month("2025-11"), benefit: :disability, amount: 1 },
+    OldPayment { month: month("2026-11"), benefit: :parental, amount: 24_000 },
+    OldPayment { month: month("2026-12"), benefit: :parental, amount: 800 },
   ]))
   outcome = outcome_of([award(:parental, "2026-11-01", "2026-12-01")])
   expect outcome.in_month(month("2026-11")).rows == [outcome.rows[1]]

@@ -111,6 +111,7 @@ fn run(options: Options) -> Bool {
   var outcomes = List<Outcome>()
   for at, one in case_file.cases {
     invariant every done in case_file.cases[..at] { comparison.examine(done) returned _ }
+    invariant every done in case_file.cases[..at] { comparison.was_answered_in_full(done) }
     invariant outcomes.size == at
     invariant every done in outcomes { done.adds_up() }
     invariant every done in 0..at { outcomes[done].name == case_file.cases[done].name }

@@ -93,6 +93,30 @@ pub spec fn is_listed(timeline: [Segment], month: YearMonth, benefit: Benefit) -
   any segment in timeline { segment.days_in(month) > 0 and segment.daily.lists(benefit) }
 }
 
+// A benefit is listed in the month of each day on which it's awarded.
+pub proof fn lists_what_is_awarded(
+  timeline: [Segment],
+  plan: Schedule,
+  benefit: Benefit,
+  month: YearMonth,
+  day: Int,
+) {
+  require is_timeline_of(timeline, plan), plan.calendar.awards(benefit, day)
+  require calendar.is_in(month, day)
+  claim is_listed(timeline, month, benefit)
+
+  prove timeline.count(segment => segment.from <= day <= segment.to) == 1
+
+  at = timeline.find_where(segment => segment.from <= day <= segment.to) else return
+  segment = timeline[at]
+  calendar.month_is_a_range(month, day)
+  calendar.dates_are_a_range(month, segment.from, segment.to)
+  prove segment.days_in(month) > 0
+  prove segment.daily.entitlements == plan.on(day).rules.entitlements(plan.calendar.on(day))
+  prove segment.daily.entitlements.count(one => one.benefit == benefit) == 1
+  prove segment.daily.lists(benefit)
+}
+
 spec fn Segment.days_in(self, month: YearMonth) -> Int {
   calendar.dates_in(month, @from, @to + 1).size
 }
