@@ -26,6 +26,13 @@ pub type Difference {
   }
   claim every part in @parts { part.cover is none or part.cause is :intended(_) }
 
+  // Every approved amount names a reference with a letter or a digit in it.
+  claim every part in @parts {
+    if part.cover is some(cover) {
+      any byte in cover.reference.bytes { byte is '0'..='9' | 'A'..='Z' | 'a'..='z' }
+    }
+  }
+
 // Each cause has one part, which is just its own step on the way from the old amount to the new. A
 // change's part is covered by the best approval that there is for it, this month and this benefit.
 pub spec fn Difference.follows(

@@ -155,13 +155,16 @@ test "a new calculation that strays from the model is named as the cause" {
 }
 
 // A table changes or leaves out some characters, so this tries each one that Unicode has.
-test "a reference is refused just if it's blank, as it's written or as it's printed" {
+test "only a digit or a letter from A to Z makes a reference, and a table prints it" {
+  var accepted = ""
   for code in 0..=0x10ffff {
     c = Char.of(u32(code)) else continue
-    written = " {c}"
-    printed = unicode.format_table([[written]], [])
-    expect (Reference.of(written) is none) == (written.is_blank() or printed.is_blank())
+    reference = Reference.of(" {c}") else continue
+    expect unicode.format_table([[reference]], []) == " {c}\n"
+    accepted.push_char(c)
   }
+
+  expect accepted == "0123456789ABCDEFGHIJKLMNOPQRSTUVWXYZabcdefghijklmnopqrstuvwxyz"
 }
 
 // There are few of these, so that names often print alike, or look like a case's number.
