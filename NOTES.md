@@ -18,7 +18,7 @@
 6. Any reduction that the approved changes don't fully account for fails the comparison.
 7. The daily rates are the old module's, unchanged.
 8. An approval has no limit only if its `up_to` was left out.
-9. Every approved amount in a report names a reference that isn't blank.
+9. Every approved amount in a report names a reference with a letter or a digit in it.
 10. Every finding in a report names exactly one case.
 11. An amendment never changes what's paid for a day before it begins.
 12. An amendment that protects running benefits never lowers the minimum of one that's running.
@@ -65,9 +65,8 @@
 - A month with no payments exits with 2, even if a payment in another month fails.
 - A payment that only the old module lists keeps its case in that month's report, even if the
   timeline has no day there.
-- Text is blank if it's empty or only white space, which includes Unicode's spaces and the
-  zero-width ones. In a reference, the direction marks U+200E, U+200F and U+061C count too, since
-  the report leaves them out. A blank reference is refused even if no case needs its approval.
+- A name is blank if it's empty or only white space, which includes Unicode's spaces and the
+  zero-width ones.
 - Two names are the same only if they're exactly equal, so "Kari", "kari" and "Kari " all differ. If
   several names are repeated, the message gives the first that comes again.
 - A control character in a name is printed as U+FFFD. If that makes two names print alike, every

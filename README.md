@@ -74,10 +74,10 @@ Amounts are whole kroner, and every calendar day is paid. The benefits are `sick
 - **Approvals** have a `reference`, a `change`, the `benefits` that it applies to, and whether it
   `may` `raise` or `lower` them. `up_to` limits that for each benefit in each month of a case, and
   without it there's no limit. An `up_to` of 0 covers nothing, and `null` is an error. Limits don't
-  add up: the approval that covers the most counts. A reference can't be blank, but approvals may
-  share one. An approval may have a `from_month`, a `to_month` or both, written as "2026-03". Both
-  are included, and an end that's left out is open. In any other month, it's as if it weren't
-  listed.
+  add up: the approval that covers the most counts. A reference needs at least one of the digits 0
+  to 9 or the letters A to Z, in either case, even if no case uses its approval. Approvals may share
+  one. An approval may have a `from_month`, a `to_month` or both, written as "2026-03". Both are
+  included, and an end that's left out is open. In any other month, it's as if it weren't listed.
 
 ## Amendments
 
@@ -156,6 +156,7 @@ The comparison:
 - Each is judged by its own benefit, its own month's days with their rules, and the given list of
   approvals. A change's gains and losses on the days of that month are netted first.
 - An approval never covers anything outside its months.
+- Every approved amount has a reference with a digit or a letter from A to Z in it.
 - The parts of a difference add up to it. Each change's part is just that change's step in the
   model, and the rest is unexplained.
 - The model's steps are the formulas in src/described.stet, which restate "What changes" above.
@@ -190,8 +191,7 @@ The command:
 
 ## What's checked on every run
 
-- That no name or reference is blank, as the files are read. An approved amount can only hold a
-  reference that has passed that check.
+- That no name is blank, and that each reference has a digit or a letter, as the files are read.
 - The range and the number of Python's rates, and that it leaves out no payment and pays no benefit
   twice in a month.
 - That the model begins at Python's payment, and ends at the timeline's. A disagreement is reported
@@ -216,8 +216,8 @@ The command:
 - Printing the report. Generated reports are read back, to check that each month's figure is the sum
   of the printed days, that each verdict follows from the lines below it, and that each finding
   names just its own case, even if names only differ in control characters. The column `Rules` is
-  read back too, and the words "down to the kept minimum" are tested by examples. The check for a
-  blank reference is compared with what a table prints, for every character.
+  read back too, and the words "down to the kept minimum" are tested by examples. Every character
+  is tried as a reference, and a table prints each one that's accepted.
 - Printing one month. Generated reports are compared with the whole report, day by day and payment by
   payment, along with their findings and last lines. Examples test that cases keep their printed
   names, and that a month with a payment isn't refused.

@@ -6,13 +6,10 @@ import ./changes { Change }
 
 pub type Direction = raise | lower
 
-// Names the decision behind an approval.
-pub type Reference = Text where not prints_as_blank(it), "can't be blank"
-
-// The report's tables leave out these marks of text direction.
-fn prints_as_blank(text: Str) -> Bool {
-  text.chars.all(c => c is '\u{200e}' | '\u{200f}' | '\u{61c}' or "{c}".is_blank())
-}
+// Names the decision behind an approval. Many other characters can't be seen when they're printed.
+pub type Reference = Text
+  where it.bytes.any(byte => byte.is_digit() or byte.is_letter()),
+    "needs at least one digit 0 to 9 or letter A to Z"
 
 // Lets a change move these benefits' payments one way. `up_to` limits that for each benefit in each
 // month of a case. Both `from_month` and `to_month` are included, and an end that's none is open.

@@ -250,12 +250,17 @@ test "an award before 2024 is the old module's failure, and its case is named" w
   })
 }
 
+fn bad_reference(at: Int) -> CommandResult {
+  refused(
+    "approved: \"approved[{at}].reference\": needs at least one digit 0 to 9 or letter A to Z"
+  )
+}
+
 // The last of these are marks of text direction, which the report's tables leave out.
 test "a blank reference is refused" with scenarios {
   with_examples(() => {
     for blank in ["", " ", "\t\r\n", "\u{a0}\u{3000}", "\u{200b}", "\u{200e} \u{200f}\u{61c}"] {
-      expect run_with([both_in_march("Kari")], [lowers_sickness(blank)])
-        == refused(`approved: "approved[1].reference": can't be blank`)
+      expect run_with([both_in_march("Kari")], [lowers_sickness(blank)]) == bad_reference(1)
     }
   })
 }
@@ -264,15 +269,8 @@ test "a blank reference is refused even if no case needs its approval" with scen
   with_examples(() => {
     unused =
       `{"reference": "  ", "change": "deduct_once", "may": "raise", "benefits": ["disability"]}`
-    expect run_with([both_in_march("Kari")], [lowers_sickness("V-2"), unused])
-      == refused(`approved: "approved[2].reference": can't be blank`)
+    expect run_with([both_in_march("Kari")], [lowers_sickness("V-2"), unused]) == bad_reference(2)
   })
-}
-
-fn bad_reference(at: Int) -> CommandResult {
-  refused(
-    "approved: \"approved[{at}].reference\": needs at least one digit 0 to 9 or letter A to Z"
-  )
 }
 
 test "a reference with no digit or letter can't approve a reduction" with scenarios {
