@@ -167,33 +167,74 @@ test "only a digit or a letter from A to Z makes a reference, and a table prints
   expect accepted == "0123456789ABCDEFGHIJKLMNOPQRSTUVWXYZabcdefghijklmnopqrstuvwxyz"
 }
 
-// There are few of these, so that names often print alike, or look like a case's number.
-table NamePiece | written: Str {
-  letter        | "K"
-  tab           | "\t"
-  line_break    | "\n"
-  mark          | "\u{200e}"
-  replacement   | "\u{fffd}"
-  number        | "case 1: "
+// There are few of these, so that names often look alike, or look like a case's number. `seen` is
+// what a reader makes out, with ° for a ring over the letter before it.
+table NamePiece | written: Str | seen: Str {
+  letter        | "a"          | "a"
+  capital       | "A"          | "A"
+  with_ring     | "\u{e5}"     | "a°"
+  ring          | "\u{30a}"    | "°"
+  space         | " "          | ""
+  no_width      | "\u{200b}"   | ""
+  tab           | "\t"         | "?"
+  line_break    | "\n"         | "?"
+  mark          | "\u{200e}"   | "?"
+  replacement   | "\u{fffd}"   | "?"
+  number        | "case 1: "   | "case1:"
+}
+
+// A case whose only finding is a review of its parental payment for March 2026.
+fn with_one_finding() -> Outcome {
+  awards = [
+    award(:sickness, "2026-03-01", "2026-03-01", degree: 50),
+    award(:parental, "2026-03-02", "2026-03-02"),
+  ]
+  comparison.examine(Case { name: "Kari", awards }, history_of(sample_rules()), [])
 }
 
 test "each finding names its own case's heading, and no other" (
   drawn: List<(NamePiece, NamePiece)>,
 ) {
   names = Set.of(drawn.filter_map(((start, end)) => Name.of(start.written + end.written))).keys()
-  awards = [
-    award(:sickness, "2026-03-01", "2026-03-01", degree: 50),
-    award(:parental, "2026-03-02", "2026-03-02"),
-  ]
-  with_one_finding =
-    comparison.examine(Case { name: "Kari", awards }, history_of(sample_rules()), [])
-  printed = text(names.map(name => Outcome { ..with_one_finding, name }), has_amendments: false)
+  outcome = with_one_finding()
+  printed = text(names.map(name => Outcome { ..outcome, name }), has_amendments: false)
   headings = printed.lines().filter_map(line => line.strip_prefix("== "))
   findings = printed.lines().filter_map(line => line.strip_prefix("review: 2026-03 parental: "))
   expect findings == headings and headings.size == names.size
   for at, finding in findings {
     expect headings.count(heading => heading == finding) == 1
     expect finding.ends_with(printf.replace_control_chars(names[at]))
+  }
+}
+
+test "findings give their cases' numbers just if two names look alike" (
+  drawn: List<[NamePiece; 3]>,
+  is_one_month: Bool,
+) {
+  var seen_by_name = Map<Name, Text>()
+  for pieces in drawn {
+    name = Name.of(pieces.map(piece => piece.written).join("")) else continue
+    seen_by_name[name] = pieces.map(piece => piece.seen).join("")
+  }
+
+  names = seen_by_name.keys()
+  look_alike = Set.of(seen_by_name.values()).size < names.size
+  outcome = with_one_finding()
+  only = if is_one_month { month("2026-03") } else { none }
+  printed = text(names.map(name => Outcome { ..outcome, name }), has_amendments: false, only)
+  findings = printed.lines().filter_map(line => line.strip_prefix("review: 2026-03 parental: "))
+  for at, name in names {
+    place = if look_alike { "case {at + 1}: " } else { "" }
+    expect findings[at] == place + printf.replace_control_chars(name)
+  }
+}
+
+test "a character only fails to tell two names apart if it's blank as it's printed" {
+  plain = Outcome { name: "Kari", segments: [], rows: [] }
+  for code in 0..=0x10ffff {
+    c = Char.of(u32(code)) else continue
+    is_numbered = printed_names([plain, Outcome { ..plain, name: "Ka{c}ri" }])[0] != "Kari"
+    expect is_numbered == (Name.of(printf.replace_control_chars("{c}")) is none)
   }
 }
 
