@@ -19,7 +19,8 @@
 7. The daily rates are the old module's, unchanged.
 8. An approval has no limit only if its `up_to` was left out.
 9. Every approved amount in a report names a reference with a letter or a digit in it.
-10. Every finding in a report names exactly one case.
+10. Every finding in a report names exactly one case. If two cases' names look alike, each finding
+    gives its case's number.
 11. An amendment never changes what's paid for a day before it begins.
 12. An amendment that protects running benefits never lowers the minimum of one that's running.
 13. An approval never covers anything outside its months.
@@ -67,11 +68,9 @@
   timeline has no day there.
 - A name is blank if it's empty or only white space, which includes Unicode's spaces and the
   zero-width ones.
-- Two names are the same only if they're exactly equal, so "Kari", "kari" and "Kari " all differ. If
-  several names are repeated, the message gives the first that comes again.
-- A control character in a name is printed as U+FFFD. If that makes two names print alike, every
-  case in the report gets its place in the file before its name, as in "case 2: Ola". That
-  goes by all the cases in the file, including those that `--month` leaves out.
+- A name is only refused as repeated if it's exactly equal to another. If several are, the message
+  gives the first that comes again.
+- Only a report numbers its cases. A message about the old module's failure gives just the name.
 - Of two approvals that cover the same amount, the report names the first.
 - If only the old module lists a monthly payment, the new calculation is taken to pay 0.
 - A reduction also fails if it's smaller than the approved changes predict, since part of the

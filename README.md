@@ -79,6 +79,20 @@ Amounts are whole kroner, and every calendar day is paid. The benefits are `sick
   one. An approval may have a `from_month`, a `to_month` or both, written as "2026-03". Both are
   included, and an end that's left out is open. In any other month, it's as if it weren't listed.
 
+## Names that look alike
+
+A name is printed as it's written, except that a control character or a mark of text direction
+becomes U+FFFD. Two names look alike if, as printed, they're equal once all white space is left out
+and accents are composed (Unicode's NFC). White space is what it is for a blank name: Unicode's
+spaces, and the zero-width U+200B to U+200D, U+2060 and U+FEFF. So "Kari" looks like "Kari ", and
+"Kåre" with its å as one character looks like "Kåre" with it as two.
+
+Such names are accepted, but then every heading and finding gives its case's place in the file, as in
+"case 2: Ola". That goes by all the cases in the file, including those that `--month` leaves out.
+
+Other look-alikes aren't caught, such as a Cyrillic letter in place of a Latin one, or a name with a
+soft hyphen in it.
+
 ## Amendments
 
 The rules may have a list of `amendments`, in any order. Each has a day, `from`, and a whole
@@ -186,8 +200,8 @@ The command:
   includes the cases and payments that `--month` leaves out.
 - A report is only made if Python listed a payment for every benefit and month that's awarded, in
   every case, whichever month is shown.
-- A report is only made if no name is blank, and no two are exactly equal. Names can still look
-  alike, as "Kari" and "Kari " do. A name is only found to be repeated if two cases have it.
+- A report is only made if no name is blank, and no two are exactly equal. A name is only found to
+  be repeated if two cases have it. Numbering the names that look alike is only tested.
 
 ## What's checked on every run
 
@@ -218,6 +232,8 @@ The command:
   names just its own case, even if names only differ in control characters. The column `Rules` is
   read back too, and the words "down to the kept minimum" are tested by examples. Every character
   is tried as a reference, and a table prints each one that's accepted.
+- That cases are numbered just if two names look alike. That's tried on generated names with white
+  space, accents and control characters, and with every character put inside a name.
 - Printing one month. Generated reports are compared with the whole report, day by day and payment by
   payment, along with their findings and last lines. Examples test that cases keep their printed
   names, and that a month with a payment isn't refused.

@@ -47,12 +47,18 @@ fn body(shown: [Outcome], names: [Text], has_amendments: Bool) -> Text {
   output + findings(shown, names)
 }
 
-// Different names print alike if they only differ in their control characters. Then all the cases
-// are numbered, since a number on just those could make them look like yet another.
+// If two names look alike, all the cases are numbered, since a number on just those could make them
+// look like yet another.
 fn printed_names(outcomes: [Outcome]) -> List<Text> {
   names = outcomes.map(outcome => printf.replace_control_chars(outcome.name))
-  if Set.of(names).size == names.size { return names }
+  if Set.of(names.map(name => appearance(name))).size == names.size { return names }
   List.filled_by(names.size, at => "case {at + 1}: {names[at]}")
+}
+
+// Two printed names look alike if this is the same for both. White space is left out first, since
+// it could keep an accent from its letter.
+fn appearance(printed: Str) -> Text {
+  unicode.nfc(Text.from_chars(printed.chars.filter(c => not "{c}".is_blank())))
 }
 
 fn timeline_table(segments: [Segment], has_amendments: Bool) -> Text {

@@ -1,5 +1,5 @@
 #!/usr/bin/env python3
-"""Runs the built program, $PROGRAM, on 20,000 cases, without and with a repeated name."""
+"""Runs the built program, $PROGRAM, on 20,000 cases, with plain names, two that look alike, and a repeated one."""
 
 import json
 import os
@@ -20,6 +20,12 @@ names = [f"Person {number}" for number in range(20_000)]
 ran = compare(names)
 assert ran.returncode == 0, ran.stderr
 assert [line[3:] for line in ran.stdout.splitlines() if line.startswith("== ")] == names
+
+alike = names + ["Person0"]
+ran = compare(alike)
+assert ran.returncode == 0, ran.stderr
+headings = [line for line in ran.stdout.splitlines() if line.startswith("== ")]
+assert headings == [f"== case {place}: {name}" for place, name in enumerate(alike, 1)]
 
 ran = compare(names + names[:1])
 assert (ran.returncode, ran.stdout) == (2, "")
