@@ -32,7 +32,12 @@ the second:
                                            +3,000    dated_offsets, approved by V-1
 
 It exits with 0 if the comparison passes, 1 if it fails, 2 for a mistake in the options or the files,
-and 3 if the Python module fails or the report can't be written.
+and 3 if the Python module fails once it has started, or the report can't be written.
+
+If the Python module can't start, the command exits with 2 instead. It says that the module can't
+start, and prints no report. That happens if it's copied without the folder tmp/main.foreign, which
+holds Python and the module. So copy both tmp/main and tmp/main.foreign, and keep them side by side.
+If you rename the command, rename the folder to match.
 
 The old module has to list a payment, even of 0, for each benefit in each month in which that benefit
 has a day. If it leaves any out, the command exits with 3 and prints no report, even if `--month` is
@@ -222,8 +227,8 @@ The command:
 - That the timeline is only cut where something changes. It's compared with a slow model of
   amendments and kept minimums, which shares no code with src/schedule.stet.
 - Reading the options and the files, and which errors exit with 2 and which with 3. That includes
-  Python's process dying, the forms of days and months, `null` in a field, and the day that's named
-  when two amendments share one.
+  Python's process dying, a copy of the command without its folder, the forms of days and months,
+  `null` in a field, and the day that's named when two amendments share one.
 - Which missing payment is named. Generated cases are tried with some of their payments left out.
 - That an approval has no limit only if its `up_to` was left out. Generated JSON values are tried as
   limits.
