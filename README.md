@@ -15,8 +15,11 @@ Building needs Python 3.11 or later and a C compiler.
     tmp/main examples/cases.json --rules examples/rules.json --approved examples/approved.json
     tmp/main examples/surprises.json --rules examples/rules.json --approved examples/approved.json
 
-The first comparison passes, and the second fails. Their reports are in examples/, and this is from
-the second:
+The command runs the copy of the old module that was made when it was built. An edit to
+legacy/monthly_benefits.py is ignored, with no warning, until you run `stet build` again.
+
+The first comparison above passes, and the second fails. Their reports are in examples/, and this is
+from the second:
 
     == Sofie meets the old module's December exception
 
