@@ -2,11 +2,7 @@
 
 ## Open questions
 
-- Should `--month` pass when the only failed payments are in other months? The ticket has the last
-  line cover the payments that are shown, but SPEC.md and rule 6 have any unaccounted reduction fail
-  the comparison. The rule is kept: the command exits with 1, the last line says FAILED, and a line
-  above it says how many payments failed in other months. The findings and the counts are still the
-  month's. To let a month pass by itself, the owner would have to change rule 6.
+None.
 
 ## Rules that must always hold
 
@@ -49,8 +45,10 @@
   always does, even if no payment changes or no benefit is awarded.
 - A change's gains and losses on the days of one month are netted, even across an amendment, and
   only the net needs approval.
-- A benefit is only running if the case itself awards it on the day before. So nothing is kept from
-  an amendment that begins on a case's first day, or earlier.
+- A payment is only compared with the old module's, and not with the rules before an amendment. So an
+  amendment can cut a running payment without an approval, if the old module pays no more.
+- A payment can fail even if it's the same on both sides, when one change adds to it and another,
+  which isn't approved, takes that back.
 - What's kept is the minimum, and not the payment. So a benefit whose rate was below its minimum
   keeps all of that minimum when it's renewed at a higher rate.
 - If there are any amendments, every timeline has the column `Rules`, even one that none of them
@@ -63,6 +61,7 @@
 - If `--rules`, `--approved` or `--month` is given twice, only the last counts.
 - With `--month`, every case is still worked out in full. So a mistake in a file or a failure of the
   old module is reported first, even if the month has no payments.
+- If the month that's shown has a failed payment of its own, those in other months aren't mentioned.
 - A month with no payments exits with 2, even if a payment in another month fails.
 - A payment that only the old module lists keeps its case in that month's report, even if the
   timeline has no day there.

@@ -69,6 +69,10 @@ months, it still exits with 1, and the report ends like this:
     Not shown: 1 payment FAILED outside this month. Run without --month to see which.
     The comparison FAILED. Monthly payments: 2 same, 0 approved, 0 review, 0 failed.
 
+Every month is still worked out, so the option doesn't make a run quick. An award that ends in 9999
+is therefore slow, and takes about 15 seconds even to show one month. Give an award that has no end a
+`to` that's no later than you need.
+
 ## The three files
 
 Amounts are whole kroner, and every calendar day is paid. The benefits are `sickness`, `parental`,
@@ -111,6 +115,10 @@ If an amendment has `"protects_running": true`, a benefit that's awarded both on
 day before keeps the minimum that it had the day before, if that's higher. The kept minimum lasts
 until the benefit has a day's break, or until an amendment that doesn't protect it or that gives at
 least as much. The order is never kept.
+
+A case has to include the day before an amendment to keep a minimum. If you shorten a case so that it
+begins on the amendment's day or later, nothing is kept, and its payments can fall with no warning.
+To look at one month, use `--month` instead.
 
 Each amendment begins a new segment, and the column `Rules` says which is in force. The comparison
 measures `new_precedence` and `protected_minimums` with each day's order and minimums, kept ones

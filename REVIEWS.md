@@ -1,5 +1,11 @@
 # Reviews
 
+Each review describes the program as it was then. The owner has settled all twelve questions:
+
+- 5 and 10 were bugs, and are fixed. Names that look alike are numbered, a reference needs a digit
+  or a letter, and the old module has to list every payment.
+- The rest stay as built. README.md now warns of 2, 6, 9 and 11.
+
 ## 2027-01-07, at f209cfa
 
 **No bug found.**
@@ -18,7 +24,7 @@
 - Size: 20,000 awards in one case took 0.4 s. Cases with three benefits for a year took 28 s for
   5,000 and 101 s for 20,000. The old module alone needs 23 s for the 5,000.
 
-### For the owner to decide
+### Questions for the owner, since settled
 
 Each of these follows README.md or NOTES.md, but could hurt a user. Incomes are 365,000 unless
 another is given.
@@ -47,7 +53,7 @@ another is given.
    old module working out every month.
 7. **Should the old module have a time limit?** With Python paused, the command was still waiting,
    in silence, after 45 s.
-8. **Should a month pass if only other months fail?** This is the open question in NOTES.md. The
+8. **Should a month pass if only other months fail?** This was the open question in NOTES.md. The
    ticket has the last line cover the payments that are shown, but it says FAILED, and the command
    exits with 1. If the month has a failure of its own, the others aren't mentioned.
 
@@ -73,7 +79,7 @@ another is given.
 - Size: 80,000 one-day cases took 2 s, and 200 year-long cases with 10,000 approvals took 3 s. For
   500 such cases, 50,000 amendments outside their days added 0.4 s to 4.1 s.
 
-### For the owner to decide
+### Questions for the owner, since settled
 
 These are in addition to the eight above.
 
