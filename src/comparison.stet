@@ -175,8 +175,6 @@ fn compare(
   }
 
   keys = old_payments.keys() + new_payments.keys().filter(key => not old_payments.has(key))
-  prove old_payments.keys().all_distinct(key => key)
-  prove new_payments.keys().filter(key => not old_payments.has(key)).all_distinct(key => key)
   prove keys.all_distinct(key => key)
   in_order = keys.sorted_by(((month, benefit)) => (month, Int(benefit)))
   prove in_order.all_distinct(key => key)

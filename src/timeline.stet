@@ -109,12 +109,8 @@ pub proof fn lists_what_is_awarded(
 
   at = timeline.find_where(segment => segment.from <= day <= segment.to) else return
   segment = timeline[at]
-  calendar.month_is_a_range(month, day)
   calendar.dates_are_a_range(month, segment.from, segment.to)
-  prove segment.days_in(month) > 0
   prove segment.daily.entitlements == plan.on(day).rules.entitlements(plan.calendar.on(day))
-  prove segment.daily.entitlements.count(one => one.benefit == benefit) == 1
-  prove segment.daily.lists(benefit)
 }
 
 spec fn Segment.days_in(self, month: YearMonth) -> Int {
