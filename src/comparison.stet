@@ -109,6 +109,7 @@ pub fn examine(one: Case, history: History, listed: [Approval]) -> Outcome {
   Outcome { name: one.name, segments, rows }
 }
 
+// The timeline lists all that's awarded, so payments that cover the timeline cover the awards.
 proof fn no_award_is_missed(
   awards: [Award],
   plan: Schedule,
