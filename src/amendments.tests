@@ -1,11 +1,7 @@
 import ./helpers { date, sample_rules }
+import ./written { precedence_field }
 
-fn precedence_json(precedence: [Rule]) -> Text {
-  listed = precedence.map(rule => `{"daily_minimum":0,"benefit":"` + rule.benefit.name + `"}`)
-  `"precedence":[` + listed.join(",") + "]"
-}
-
-fn whole_precedence() -> Text { precedence_json(sample_rules().precedence) }
+fn whole_precedence() -> Text { precedence_field(sample_rules().precedence) }
 
 // Returns why a rules file with these amendments is refused, or "" if it's accepted.
 fn refusal(listed: Str) -> Text {
@@ -51,7 +47,7 @@ test "an amendment can't leave out or repeat a benefit" {
   all = sample_rules().precedence
   wrong_lists: List<List<Rule>> = [[], all[1..], all + all[..1], all[1..] + all[1..2]]
   for wrong in wrong_lists {
-    expect refusal_of_one([from_may, precedence_json(wrong)])
+    expect refusal_of_one([from_may, precedence_field(wrong)])
       == `"amendments[0]": the precedence has to list each benefit exactly once`
   }
 }

@@ -1,12 +1,9 @@
 import json
-
-fn award_json(benefit: Str, from: Str, to: Str) -> Text {
-  "\{\"benefit\":\"{benefit}\",\"from\":\"{from}\",\"to\":\"{to}\",\"yearly_income\":1}"
-}
+import ./written { award_json, case_json, cases_json }
 
 // Returns why a case with these awards is refused, or "" if it's accepted.
 fn refusal(awards: [Text]) -> Text {
-  source = `{"cases":[{"name":"Kari","awards":[` + awards.join(",") + "]}]}"
+  source = cases_json([case_json("Kari", awards)])
   _ = json.decode_strict<CaseFile>(source) catch e { return "{e}" }
   ""
 }

@@ -1,6 +1,11 @@
 // These tests run the real main, and the real Python module, on a simulated machine.
 import server/scenarios { CommandResult, run_command, write_file }
-import ./cases { Award }
+import ./cases { Award, Benefit }
+import ./rules { Rule }
+import ./written {
+  amended, amendment_json, approvals_json, award_json, case_json, cases_json, rules_json,
+  with_fields,
+}
 
 const example_cases: Str = embed "../examples/cases.json"
 const example_surprises: Str = embed "../examples/surprises.json"
@@ -110,28 +115,10 @@ test "a comparison doesn't pass if its report is lost" with scenarios {
   })
 }
 
-// In these files parental comes first, so that a March with both benefits has 24,800 less sickness.
-const parental_first = """
-  \{"precedence": [
-    \{"benefit": "parental", "daily_minimum": 0},
-    \{"benefit": "sickness", "daily_minimum": 0},
-    \{"benefit": "unemployment", "daily_minimum": 0},
-    \{"benefit": "work_assessment", "daily_minimum": 0},
-    \{"benefit": "disability", "daily_minimum": 0}
-  ]}
-  """
-
-fn award_json(benefit: Str, from: Str, to: Str) -> Text {
-  json.object()
-    .put("benefit", benefit)
-    .put("from", from)
-    .put("to", to)
-    .put("yearly_income", 365_000)
-    .finish()
-}
-
-fn case_json(name: Str, awards: [Text]) -> Text {
-  `{"name": ` + json.quote(name) + `, "awards": [` + awards.join(", ") + "]}"
+// Parental comes first, so that a March with both benefits has 24,800 less sickness.
+fn parental_first() -> Text {
+  order: [Benefit] = [:parental, :sickness, :unemployment, :work_assessment, :disability]
+  rules_json(order.map(benefit => Rule { benefit, daily_minimum: 0 }))
 }
 
 fn both_in_march(name: Str) -> Text {
@@ -155,9 +142,9 @@ fn lowers_sickness(reference: Str, up_to: Str? = none) -> Text {
 }
 
 fn write_files(listed_cases: [Text], rules_file: Str, listed_approvals: [Text]) {
-  write_file("cases", `{"cases": [` + listed_cases.join(", ") + "]}")
+  write_file("cases", cases_json(listed_cases))
   write_file("rules", rules_file)
-  write_file("approved", `{"approved": [` + listed_approvals.join(", ") + "]}")
+  write_file("approved", approvals_json(listed_approvals))
 }
 
 fn run_on(listed_cases: [Text], rules_file: Str, listed_approvals: [Text]) -> CommandResult {
@@ -167,7 +154,7 @@ fn run_on(listed_cases: [Text], rules_file: Str, listed_approvals: [Text]) -> Co
 
 // The list of approvals is `raises_parental`, and then these.
 fn run_with(listed_cases: [Text], more_approvals: [Text]) -> CommandResult {
-  run_on(listed_cases, parental_first, [raises_parental] + more_approvals)
+  run_on(listed_cases, parental_first(), [raises_parental] + more_approvals)
 }
 
 fn refused(message: Str) -> CommandResult {
@@ -291,7 +278,7 @@ test "a reference that can't be seen is refused even if no case needs its approv
 test "one digit or letter is enough, and the rest of the reference is printed too" with scenarios {
   with_examples(() => {
     approved = [raises_parental.replace("V-1", "§ 7"), lowers_sickness("Ø-k")]
-    ran = run_on([both_in_march("Kari")], parental_first, approved)
+    ran = run_on([both_in_march("Kari")], parental_first(), approved)
     expect ran.exit_code == 0
     expect ran.stdout.contains("-24,800    new_precedence, approved by Ø-k\n")
     expect ran.stdout.contains("+24,800    new_precedence, approved by § 7\n")
@@ -358,7 +345,7 @@ test "every case is numbered if two names only differ by a space at the end" wit
 test "names that only differ in their kinds of white space are numbered" with scenarios {
   with_examples(() => {
     listed = [both_in_march("Kari Lie"), both_in_march("Kari\u{a0}Lie\u{200b}")]
-    ran = run_on(listed, parental_first, [lowers_sickness("V-2")])
+    ran = run_on(listed, parental_first(), [lowers_sickness("V-2")])
     expect ran.exit_code == 0
     expect lines_with_names(ran) == [
       "== case 1: Kari Lie",
@@ -372,7 +359,7 @@ test "names that only differ in their kinds of white space are numbered" with sc
 test "a name is numbered if one that isn't shown has its accent in another form" with scenarios {
   with_examples(() => {
     in_april = case_json("K\u{e5}re", [award_json("sickness", "2026-04-01", "2026-04-10")])
-    write_files([in_april, both_in_march("Ka\u{30a}re")], parental_first, [raises_parental])
+    write_files([in_april, both_in_march("Ka\u{30a}re")], parental_first(), [raises_parental])
     ran = run_month("2026-03")
     expect ran.exit_code == 1
     expect lines_with_names(ran)
@@ -388,25 +375,11 @@ test "names that differ by an accent or a letter aren't numbered" with scenarios
   })
 }
 
-fn with_fields(object: Str, fields: Str) -> Text { "{object[..object.size - 1]}, {fields}}" }
-
-fn amended(original: Str, listed: [Text]) -> Text {
-  with_fields(original, `"amendments": [` + listed.join(", ") + "]")
-}
-
-fn amendment_json(from: Str, new_rules: Str) -> Text {
-  with_fields(new_rules, "\"from\": \"{from}\"")
-}
-
 // The old order, in which only disability has a minimum.
 fn old_order(disability_minimum: Int = 0) -> Text {
-  listed = cases.Benefit.all.map(
-    benefit => json.object()
-      .put("benefit", benefit.name)
-      .put("daily_minimum", if benefit == :disability { disability_minimum } else { 0 })
-      .finish()
-  )
-  `{"precedence": [` + listed.join(", ") + "]}"
+  rules_json(Benefit.all.map(benefit => {
+    Rule { benefit, daily_minimum: if benefit == :disability { disability_minimum } else { 0 } }
+  }))
 }
 
 fn both_into_april() -> Text {
@@ -423,7 +396,7 @@ test "an approval only counts in its own months" with scenarios {
       with_fields(lowers_sickness("V-4"), `"to_month": "2026-03"`),
       with_fields(lowers_sickness("V-7", up_to: "5000"), `"from_month": "2026-04"`),
     ]
-    rules_file = each(parental_first, amended(parental_first, []))
+    rules_file = each(parental_first(), amended(parental_first(), []))
     expect run_on([both_into_april()], rules_file, listed) == CommandResult {
       exit_code: 1,
       stdout: """
@@ -455,7 +428,7 @@ test "an approval only counts in its own months" with scenarios {
 
 test "an approval's months can't be null or run backward" with scenarios {
   with_examples(() => {
-    rules_file = amended(old_order(), [amendment_json("2026-03-16", parental_first)])
+    rules_file = amended(old_order(), [amendment_json("2026-03-16", parental_first())])
     blank = with_fields(lowers_sickness("V-4"), `"to_month": null`)
     expect run_on([both_into_april()], rules_file, [raises_parental, blank])
       == refused(`approved: "approved[1].to_month": is null`)
@@ -468,8 +441,8 @@ test "an approval's months can't be null or run backward" with scenarios {
 test "two amendments on one day are refused, even if no case reaches it" with scenarios {
   with_examples(() => {
     rules_file = amended(old_order(), [
-      amendment_json("2027-05-01", parental_first),
-      amendment_json("2026-03-16", parental_first),
+      amendment_json("2027-05-01", parental_first()),
+      amendment_json("2026-03-16", parental_first()),
       amendment_json("2027-05-01", old_order(1)),
     ])
     expect run_on([both_into_april()], rules_file, [raises_parental])
@@ -514,7 +487,7 @@ test "a minimum rises in May" with scenarios {
 
 test "a new precedence begins within a month, and its approval expires" with scenarios {
   with_examples(() => {
-    rules_file = amended(old_order(), [amendment_json("2026-03-16", parental_first)])
+    rules_file = amended(old_order(), [amendment_json("2026-03-16", parental_first())])
     in_march = `"from_month": "2026-03", "to_month": "2026-03"`
     listed: List<Text> = [
       raises_parental.replace("V-1", "V-3"),
@@ -551,7 +524,7 @@ test "a new precedence begins within a month, and its approval expires" with sce
 
 test "a timeline names its rules even if no amendment reaches it" with scenarios {
   with_examples(() => {
-    rules_file = amended(old_order(), [amendment_json("2026-03-11", parental_first)])
+    rules_file = amended(old_order(), [amendment_json("2026-03-11", parental_first())])
     expect run_on([sick_for_ten_days("Ola")], rules_file, []).stdout.lines()[2..4] == [
       "From        To          Days  Rules     Benefit    Rate   Paid   Total  Offsets a day",
       "2026-03-01  2026-03-10    10  original  sickness  1,000  1,000  10,000",
@@ -563,19 +536,19 @@ fn protecting(from: Str, disability_minimum: Int) -> Text {
   with_fields(amendment_json(from, old_order(disability_minimum)), `"protects_running": true`)
 }
 
-fn in_june(benefit: Str, from: Str, to: Str) -> Text {
+fn june_award(benefit: Str, from: Str, to: Str) -> Text {
   award_json(benefit, "2026-06-{from}", "2026-06-{to}")
 }
 
 test "a minimum is kept through a renewal, but not after a break or for a new award"
     with scenarios {
   with_examples(() => {
-    sick = in_june("sickness", "01", "30")
-    until_20th = in_june("disability", "01", "20")
+    sick = june_award("sickness", "01", "30")
+    until_20th = june_award("disability", "01", "20")
     listed = [
-      case_json("Nils is renewed", [sick, until_20th, in_june("disability", "21", "30")]),
-      case_json("Ola has a day's break", [sick, until_20th, in_june("disability", "22", "30")]),
-      case_json("Per begins on the day", [sick, in_june("disability", "11", "30")]),
+      case_json("Nils is renewed", [sick, until_20th, june_award("disability", "21", "30")]),
+      case_json("Ola has a day's break", [sick, until_20th, june_award("disability", "22", "30")]),
+      case_json("Per begins on the day", [sick, june_award("disability", "11", "30")]),
     ]
     rules_file = amended(old_order(300), [protecting("2026-06-11", 100)])
     expect run_on(listed, rules_file, [raises_disability]) == CommandResult {
@@ -631,9 +604,9 @@ test "a minimum is kept through a renewal, but not after a break or for a new aw
 test "a kept minimum is carried on and then ended, by amendments in any order" with scenarios {
   with_examples(() => {
     sofie = case_json("Sofie", [
-      in_june("sickness", "01", "20"),
-      in_june("disability", "01", "20"),
-      in_june("sickness", "28", "30"),
+      june_award("sickness", "01", "20"),
+      june_award("disability", "01", "20"),
+      june_award("sickness", "28", "30"),
     ])
     rules_file = amended(old_order(50), [
       amendment_json("2026-06-16", old_order(150)),

@@ -1,10 +1,10 @@
 import json
 import ./amendments { RulesFile }
 import ./helpers { sample_rules }
+import ./written { rules_json }
 
-fn is_accepted(precedence: List<Rule>) -> Bool {
-  listed = precedence.map(rule => `{"daily_minimum":0,"benefit":"` + rule.benefit.name + `"}`)
-  json.try_decode<RulesFile>(`{"precedence":[` + listed.join(",") + "]}") is not none
+fn is_accepted(precedence: [Rule]) -> Bool {
+  json.try_decode<RulesFile>(rules_json(precedence)) is not none
 }
 
 test "no benefit may be left out or repeated" {

@@ -28,7 +28,7 @@ test "each day has the rules that are in force on it" {
 }
 
 // The sample rules, in which disability's minimum is 300, with another minimum from a day in June.
-fn in_june(day: Int, minimum: Kroner, protects_running: Bool = true) -> Amendment {
+fn june_amendment(day: Int, minimum: Kroner, protects_running: Bool = true) -> Amendment {
   precedence = sample_rules().precedence.map(rule => {
     if rule.benefit == :disability { Rule { ..rule, daily_minimum: minimum } } else { rule }
   })
@@ -51,45 +51,53 @@ fn minimums(awards: Awards, listed: [Amendment]) -> Text {
 }
 
 test "only a higher minimum is kept, and only if the amendment protects it" {
-  expect minimums([disability(1, 3)], [in_june(2, 299)]) == "300 300* 300*"
-  expect minimums([disability(1, 3)], [in_june(2, 300)]) == "300 300 300"
-  expect minimums([disability(1, 3)], [in_june(2, 301)]) == "300 301 301"
-  expect minimums([disability(1, 3)], [in_june(2, 299, protects_running: false)]) == "300 299 299"
+  expect minimums([disability(1, 3)], [june_amendment(2, 299)]) == "300 300* 300*"
+  expect minimums([disability(1, 3)], [june_amendment(2, 300)]) == "300 300 300"
+  expect minimums([disability(1, 3)], [june_amendment(2, 301)]) == "300 301 301"
+  expect minimums([disability(1, 3)], [june_amendment(2, 299, protects_running: false)])
+    == "300 299 299"
 }
 
 test "a benefit has to be awarded both on the amendment's day and on the day before" {
   sick = award(:sickness, "2026-06-01", "2026-06-03")
-  expect minimums([disability(2, 3)], [in_june(2, 100)]) == "100 100"
-  expect minimums([sick, disability(2, 3)], [in_june(2, 100)]) == "300 100 100"
-  expect minimums([disability(1, 1), disability(3, 3)], [in_june(2, 100)]) == "300 100 100"
+  expect minimums([disability(2, 3)], [june_amendment(2, 100)]) == "100 100"
+  expect minimums([sick, disability(2, 3)], [june_amendment(2, 100)]) == "300 100 100"
+  expect minimums([disability(1, 1), disability(3, 3)], [june_amendment(2, 100)]) == "300 100 100"
 }
 
 test "a renewal at any rate is no break, but one day without the benefit is" {
   renewal = Award { ..disability(3, 3), degree: 1 }
-  expect minimums([disability(1, 2), renewal, disability(5, 6)], [in_june(2, 100)])
+  expect minimums([disability(1, 2), renewal, disability(5, 6)], [june_amendment(2, 100)])
     == "300 300* 300* 100 100 100"
 }
 
 test "an award with a rate of 0 keeps a benefit running" {
   unpaid = Award { ..award(:unemployment, "2026-06-01", "2026-06-02"), yearly_income: 0 }
   precedence = Benefit.all.map(benefit => Rule { benefit, daily_minimum: 0 })
-  plan = schedule_of([unpaid], sample_rules(), [Amendment { ..in_june(2, 0), precedence }])
+  plan = schedule_of([unpaid], sample_rules(), [Amendment { ..june_amendment(2, 0), precedence }])
   expect plan.calendar.days.map(day => day.get(:unemployment)) == [0, 0]
   expect plan.terms[1].kept == [:unemployment]
 }
 
 test "a kept minimum is carried on until an amendment matches it or doesn't protect it" {
   awards: Awards = [disability(1, 5)]
-  expect minimums(awards, [in_june(2, 100), in_june(3, 200), in_june(4, 300), in_june(5, 50)])
-    == "300 300* 300* 300 300*"
-  expect minimums(awards, [in_june(2, 100), in_june(3, 200, false), in_june(4, 50)])
-    == "300 300* 200 200* 200*"
+  expect minimums(awards, [
+    june_amendment(2, 100),
+    june_amendment(3, 200),
+    june_amendment(4, 300),
+    june_amendment(5, 50),
+  ]) == "300 300* 300* 300 300*"
+  expect minimums(awards, [
+    june_amendment(2, 100),
+    june_amendment(3, 200, false),
+    june_amendment(4, 50),
+  ]) == "300 300* 200 200* 200*"
 }
 
 test "one benefit's break doesn't end another's kept minimum, and the order is never kept" {
   precedence = Benefit.all.reversed().map(benefit => Rule { benefit, daily_minimum: 0 })
   awards: Awards = [disability(1, 3), award(:unemployment, "2026-06-01", "2026-06-02")]
-  plan = schedule_of(awards, sample_rules(), [Amendment { ..in_june(2, 0), precedence }])
+  plan = schedule_of(awards, sample_rules(), [Amendment { ..june_amendment(2, 0), precedence }])
   expect plan.terms.map(terms => terms.kept) == [[], [:unemployment, :disability], [:disability]]
   expect plan.terms[2].rules.precedence
     == [Rule { benefit: :disability, daily_minimum: 300 }] + precedence[1..]
