@@ -1,10 +1,12 @@
 // These tests run the real main, and the real Python module, on a simulated machine.
 import server/scenarios { CommandResult, run_command, write_file }
-import ./cases { Award, Benefit }
-import ./rules { Rule }
+import ./cases { Award }
+import ./command/samples {
+  both_in_march, both_into_april, dates_raise_parental, half_sick, lowers_sickness, old_order,
+  parental_first, protecting, raises_disability, raises_parental, sick_for_ten_days, sofies_winter,
+}
 import ./written {
-  amended, amendment_json, approvals_json, award_json, case_json, cases_json, rules_json,
-  with_fields,
+  amended, amendment_json, approvals_json, award_json, case_json, cases_json, with_fields,
 }
 
 const example_cases: Str = embed "../examples/cases.json"
@@ -113,32 +115,6 @@ test "a comparison doesn't pass if its report is lost" with scenarios {
     expect process.wait_for_exit(10s) == 3
     expect process.stderr().contains("the output is incomplete")
   })
-}
-
-// Parental comes first, so that a March with both benefits has 24,800 less sickness.
-fn parental_first() -> Text {
-  order: [Benefit] = [:parental, :sickness, :unemployment, :work_assessment, :disability]
-  rules_json(order.map(benefit => Rule { benefit, daily_minimum: 0 }))
-}
-
-fn both_in_march(name: Str) -> Text {
-  case_json(name, ["sickness", "parental"].map(one => award_json(one, "2026-03-01", "2026-03-31")))
-}
-
-fn sick_for_ten_days(name: Str) -> Text {
-  case_json(name, [award_json("sickness", "2026-03-01", "2026-03-10")])
-}
-
-const raises_parental =
-  `{"reference": "V-1", "change": "new_precedence", "may": "raise", "benefits": ["parental"]}`
-
-fn lowers_sickness(reference: Str, up_to: Str? = none) -> Text {
-  limit = if up_to is some(written) { `, "up_to": ` + written } else { "" }
-  `{"reference": `
-    + json.quote(reference)
-    + `, "change": "new_precedence", "may": "lower", "benefits": ["sickness"]`
-    + limit
-    + "}"
 }
 
 fn write_files(listed_cases: [Text], rules_file: Str, listed_approvals: [Text]) {
@@ -375,20 +351,6 @@ test "names that differ by an accent or a letter aren't numbered" with scenarios
   })
 }
 
-// The old order, in which only disability has a minimum.
-fn old_order(disability_minimum: Int = 0) -> Text {
-  rules_json(Benefit.all.map(benefit => {
-    Rule { benefit, daily_minimum: if benefit == :disability { disability_minimum } else { 0 } }
-  }))
-}
-
-fn both_into_april() -> Text {
-  case_json(
-    "Kari",
-    ["sickness", "parental"].map(one => award_json(one, "2026-03-01", "2026-04-10")),
-  )
-}
-
 test "an approval only counts in its own months" with scenarios {
   with_examples(() => {
     listed: List<Text> = [
@@ -449,9 +411,6 @@ test "two amendments on one day are refused, even if no case reaches it" with sc
       == refused("rules: two amendments are from 2027-05-01")
   })
 }
-
-const raises_disability =
-  `{"reference": "V-6", "change": "protected_minimums", "may": "raise", "benefits": ["disability"]}`
 
 test "a minimum rises in May" with scenarios {
   with_examples(() => {
@@ -530,10 +489,6 @@ test "a timeline names its rules even if no amendment reaches it" with scenarios
       "2026-03-01  2026-03-10    10  original  sickness  1,000  1,000  10,000",
     ]
   })
-}
-
-fn protecting(from: Str, disability_minimum: Int) -> Text {
-  with_fields(amendment_json(from, old_order(disability_minimum)), `"protects_running": true`)
 }
 
 fn june_award(benefit: Str, from: Str, to: Str) -> Text {
@@ -648,26 +603,12 @@ fn run_month(month: Str) -> CommandResult {
   run_command("cases --rules rules --approved approved --month {month}")
 }
 
-fn half_sick(from: Str, to: Str) -> Text {
-  with_fields(award_json("sickness", from, to), `"degree": 50`)
-}
-
 fn karis_spring() -> Text {
   case_json("Kari", [
     award_json("parental", "2026-01-10", "2026-06-20"),
     half_sick("2026-03-11", "2026-05-15"),
   ])
 }
-
-fn sofies_winter() -> Text {
-  case_json("Sofie", [
-    award_json("parental", "2026-10-01", "2027-01-10"),
-    half_sick("2026-10-22", "2027-01-10"),
-  ])
-}
-
-const dates_raise_parental =
-  `{"reference": "V-1", "change": "dated_offsets", "may": "raise", "benefits": ["parental"]}`
 
 test "segments are cut at the edges of the month that's shown" with scenarios {
   with_examples(() => {
