@@ -9,113 +9,135 @@ import ./written {
   amended, amendment_json, approvals_json, award_json, case_json, cases_json, with_fields,
 }
 
+pub data Files { cases: Text, rules: Text, approved: Text }
+
+// The files have just these cases, rules and approvals.
+pub fn Files.new(listed_cases: [Text], rules_file: Str, listed_approvals: [Text]) -> Files {
+  Files {
+    cases: cases_json(listed_cases),
+    rules: rules_file,
+    approved: approvals_json(listed_approvals),
+  }
+}
+
+// Plays the scene on a new machine that has the command and these files.
+fn Files.on_machine(self, scene: fn()) {
+  scenarios.run(
+    main,
+    autostart: false,
+    files: [("cases", @cases), ("rules", @rules), ("approved", @approved)],
+    scene,
+  )
+}
+
+const file_arguments = "cases --rules rules --approved approved"
+
+pub fn Files.run(self, options: Str = "") -> CommandResult {
+  var ran = CommandResult {}
+  @on_machine(() => { ran = run_command("{file_arguments} {options}") })
+  ran
+}
+
+pub fn refused(message: Str) -> CommandResult {
+  CommandResult { exit_code: 2, stderr: "benefit-periods: {message}\n" }
+}
+
+// Returns the message of a run that should have ended with this code, and without a report.
+pub fn message_of(ran: CommandResult, exit_code: u8) -> Text {
+  expect ran.exit_code == exit_code and ran.stdout == ""
+  ran.stderr
+}
+
 const example_cases: Str = embed "../examples/cases.json"
-const example_surprises: Str = embed "../examples/surprises.json"
+pub const example_surprises: Str = embed "../examples/surprises.json"
 const example_rules: Str = embed "../examples/rules.json"
 const example_approved: Str = embed "../examples/approved.json"
 const cases_report: Str = embed "../examples/cases.out"
 const surprises_report: Str = embed "../examples/surprises.out"
 
-fn with_examples(scene: fn()) {
-  scenarios.run(
-    main,
-    autostart: false,
-    files: [("cases", example_cases), ("rules", example_rules), ("approved", example_approved)],
-    scene,
-  )
+pub const examples = Files {
+  cases: example_cases,
+  rules: example_rules,
+  approved: example_approved,
 }
 
-fn run_comparison() -> CommandResult { run_command("cases --rules rules --approved approved") }
-
 test "the example cases pass" with scenarios {
-  with_examples(() => {
-    expect run_comparison() == CommandResult { stdout: cases_report }
-  })
+  expect examples.run() == CommandResult { stdout: cases_report }
 }
 
 test "a reduction over its limit, and one that nothing explains, fail" with scenarios {
-  with_examples(() => {
-    write_file("cases", example_surprises)
-    expect run_comparison() == CommandResult { exit_code: 1, stdout: surprises_report }
-  })
-}
-
-test "a limit that's one krone short fails" with scenarios {
-  with_examples(() => {
-    write_file("approved", example_approved.replace(`"up_to": 3000`, `"up_to": 2999`))
-    ran = run_comparison()
-    expect ran.exit_code == 1
-    expect ran.stdout.contains("-1    NOT APPROVED: dated_offsets, over the limit of V-2\n")
-  })
-}
-
-test "an increase that isn't approved is listed, and passes" with scenarios {
-  with_examples(() => {
-    write_file("approved", example_approved.replace("deduct_once", "dated_offsets"))
-    ran = run_comparison()
-    expect ran.exit_code == 0
-    expect ran.stdout.contains("+19,350    NOT APPROVED: deduct_once\n")
-    expect ran.stdout.contains("\nreview: 2026-06 disability: Ola has three benefits at once\n")
-  })
-}
-
-// Runs the comparison with one mistake put in a file, and returns the message.
-fn refusal(file: Str, original: Str, right: Str, wrong: Str, exit_code: u8) -> Text {
-  write_file(file, original.replace(right, wrong))
-  ran = run_comparison()
-  write_file(file, original)
-  expect ran.exit_code == exit_code and ran.stdout == ""
-  ran.stderr
+  expect Files { ..examples, cases: example_surprises }.run()
+    == CommandResult { exit_code: 1, stdout: surprises_report }
 }
 
 test "a mistake in any file is refused, and says where it is" with scenarios {
-  with_examples(() => {
-    expect refusal("cases", example_cases, `"degree": 60`, `"degree": 101`, 2)
-      .contains("cases[0].awards[1].degree")
-    expect refusal("rules", example_rules, "parental", "sickness", 2).contains("exactly once")
-    expect refusal("rules", example_rules, "250", "-250", 2).contains("precedence[2].daily_minimum")
+  degree = Files { ..examples, cases: examples.cases.replace(`"degree": 60`, `"degree": 101`) }
+  expect message_of(degree.run(), 2).contains("cases[0].awards[1].degree")
 
-    // If this were skipped, the approval would have no limit.
-    expect refusal("approved", example_approved, "up_to", "upto", 2).contains("upto isn't allowed")
+  repeated = Files { ..examples, rules: examples.rules.replace("parental", "sickness") }
+  expect message_of(repeated.run(), 2).contains("exactly once")
+
+  negative = Files { ..examples, rules: examples.rules.replace("250", "-250") }
+  expect message_of(negative.run(), 2).contains("precedence[2].daily_minimum")
+
+  // If this were skipped, the approval would have no limit.
+  misspelled = Files { ..examples, approved: examples.approved.replace("up_to", "upto") }
+  expect message_of(misspelled.run(), 2).contains("upto isn't allowed")
+
+  examples.on_machine(() => {
     expect run_command("none --rules rules --approved approved")
-      == CommandResult { exit_code: 2, stderr: "benefit-periods: none: no such file or folder\n" }
-  })
-}
-
-test "if Python fails on the last case, no report is printed" with scenarios {
-  with_examples(() => {
-    expect refusal("cases", example_cases, "2026-05-04", "2023-05-04", 3)
-      .contains("16 June: the old module failed: ValueError: there are no rates for 2023-05-04")
-  })
-}
-
-test "a name or a reference can't forge a line of the report" with scenarios {
-  with_examples(() => {
-    write_file("cases", example_surprises.replace("Per ", `Per\nThe comparison passed.`))
-    write_file("approved", example_approved.replace("V-4", `V-4\nThe comparison passed.`))
-    ran = run_comparison()
-    expect ran.exit_code == 1 and not ran.stdout.contains("\nThe comparison passed.")
+      == refused("none: no such file or folder")
   })
 }
 
 test "a missing option is refused" with scenarios {
-  with_examples(() => {
-    expect run_command("cases --rules rules") == CommandResult {
-      exit_code: 2,
-      stderr: "benefit-periods: --approved is needed (see --help)\n",
-    }
+  examples.on_machine(() => {
+    expect run_command("cases --rules rules") == refused("--approved is needed (see --help)")
   })
 }
 
 test "a comparison doesn't pass if its report is lost" with scenarios {
-  with_examples(() => {
-    process =
-      scenarios.start_command("cases --rules rules --approved approved", has_piped_output: true)
+  examples.on_machine(() => {
+    process = scenarios.start_command(file_arguments, has_piped_output: true)
     process.close_output()
     expect process.wait_for_exit(10s) == 3
     expect process.stderr().contains("the output is incomplete")
   })
 }
+
+test "a limit that's one krone short fails" with scenarios {
+  approved = examples.approved.replace(`"up_to": 3000`, `"up_to": 2999`)
+  ran = Files { ..examples, approved }.run()
+  expect ran.exit_code == 1
+  expect ran.stdout.contains("-1    NOT APPROVED: dated_offsets, over the limit of V-2\n")
+}
+
+test "an increase that isn't approved is listed, and passes" with scenarios {
+  approved = examples.approved.replace("deduct_once", "dated_offsets")
+  ran = Files { ..examples, approved }.run()
+  expect ran.exit_code == 0
+  expect ran.stdout.contains("+19,350    NOT APPROVED: deduct_once\n")
+  expect ran.stdout.contains("\nreview: 2026-06 disability: Ola has three benefits at once\n")
+}
+
+test "if Python fails on the last case, no report is printed" with scenarios {
+  early = Files { ..examples, cases: examples.cases.replace("2026-05-04", "2023-05-04") }
+  expect message_of(early.run(), 3)
+    .contains("16 June: the old module failed: ValueError: there are no rates for 2023-05-04")
+}
+
+test "a name or a reference can't forge a line of the report" with scenarios {
+  ran = Files {
+    ..examples,
+    cases: example_surprises.replace("Per ", `Per\nThe comparison passed.`),
+    approved: examples.approved.replace("V-4", `V-4\nThe comparison passed.`),
+  }.run()
+
+  expect ran.exit_code == 1 and not ran.stdout.contains("\nThe comparison passed.")
+}
+
+fn with_examples(scene: fn()) { examples.on_machine(scene) }
+fn run_comparison() -> CommandResult { run_command(file_arguments) }
 
 fn write_files(listed_cases: [Text], rules_file: Str, listed_approvals: [Text]) {
   write_file("cases", cases_json(listed_cases))
@@ -131,10 +153,6 @@ fn run_on(listed_cases: [Text], rules_file: Str, listed_approvals: [Text]) -> Co
 // The list of approvals is `raises_parental`, and then these.
 fn run_with(listed_cases: [Text], more_approvals: [Text]) -> CommandResult {
   run_on(listed_cases, parental_first(), [raises_parental] + more_approvals)
-}
-
-fn refused(message: Str) -> CommandResult {
-  CommandResult { exit_code: 2, stderr: "benefit-periods: {message}\n" }
 }
 
 test "a blank limit is refused" with scenarios {
