@@ -231,54 +231,6 @@ test "an award before 2024 is the old module's failure, and its case is named" w
   })
 }
 
-fn bad_reference(at: Int) -> CommandResult {
-  refused(
-    "approved: \"approved[{at}].reference\": needs at least one digit 0 to 9 or letter A to Z"
-  )
-}
-
-// The last of these are marks of text direction, which the report's tables leave out.
-test "a blank reference is refused" with scenarios {
-  with_examples(() => {
-    for blank in ["", " ", "\t\r\n", "\u{a0}\u{3000}", "\u{200b}", "\u{200e} \u{200f}\u{61c}"] {
-      expect run_with([both_in_march("Kari")], [lowers_sickness(blank)]) == bad_reference(1)
-    }
-  })
-}
-
-test "a blank reference is refused even if no case needs its approval" with scenarios {
-  with_examples(() => {
-    unused =
-      `{"reference": "  ", "change": "deduct_once", "may": "raise", "benefits": ["disability"]}`
-    expect run_with([both_in_march("Kari")], [lowers_sickness("V-2"), unused]) == bad_reference(2)
-  })
-}
-
-test "a reference with no digit or letter can't approve a reduction" with scenarios {
-  with_examples(() => {
-    for reference in ["\u{ad}", "\u{2063}", "-", "Ø", "\u{ff17}"] {
-      expect run_with([both_in_march("Kari")], [lowers_sickness(reference)]) == bad_reference(1)
-    }
-  })
-}
-
-test "a reference that can't be seen is refused even if no case needs its approval" with scenarios {
-  with_examples(() => {
-    unused = lowers_sickness("\u{2063}\u{3164}").replace("sickness", "disability")
-    expect run_with([both_in_march("Kari")], [lowers_sickness("V-2"), unused]) == bad_reference(2)
-  })
-}
-
-test "one digit or letter is enough, and the rest of the reference is printed too" with scenarios {
-  with_examples(() => {
-    approved = [raises_parental.replace("V-1", "§ 7"), lowers_sickness("Ø-k")]
-    ran = run_on([both_in_march("Kari")], parental_first(), approved)
-    expect ran.exit_code == 0
-    expect ran.stdout.contains("-24,800    new_precedence, approved by Ø-k\n")
-    expect ran.stdout.contains("+24,800    new_precedence, approved by § 7\n")
-  })
-}
-
 test "a blank name is refused" with scenarios {
   with_examples(() => {
     for blank in ["", " ", "\t\r\n", "\u{a0}\u{3000}", "\u{200b}"] {

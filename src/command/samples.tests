@@ -1,6 +1,7 @@
 // Made-up cases, rules and approvals that several of the command's tests share, as JSON.
 import json
 import ../cases { Benefit }
+import ../main { Files }
 import ../rules { Rule }
 import ../written { amendment_json, award_json, case_json, rules_json, with_fields }
 
@@ -63,4 +64,9 @@ pub fn lowers_sickness(reference: Str, up_to: Str? = none) -> Text {
     + `, "change": "new_precedence", "may": "lower", "benefits": ["sickness"]`
     + limit
     + "}"
+}
+
+// Kari's March only passes if one of these approvals lets the new precedence lower her sickness.
+pub fn kari_with(listed_approvals: [Text]) -> Files {
+  Files([both_in_march("Kari")], parental_first(), listed_approvals)
 }
