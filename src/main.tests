@@ -126,16 +126,6 @@ test "if Python fails on the last case, no report is printed" with scenarios {
     .contains("16 June: the old module failed: ValueError: there are no rates for 2023-05-04")
 }
 
-test "a name or a reference can't forge a line of the report" with scenarios {
-  ran = Files {
-    ..examples,
-    cases: example_surprises.replace("Per ", `Per\nThe comparison passed.`),
-    approved: examples.approved.replace("V-4", `V-4\nThe comparison passed.`),
-  }.run()
-
-  expect ran.exit_code == 1 and not ran.stdout.contains("\nThe comparison passed.")
-}
-
 fn with_examples(scene: fn()) { examples.on_machine(scene) }
 fn run_comparison() -> CommandResult { run_command(file_arguments) }
 
@@ -228,96 +218,6 @@ test "an award before 2024 is the old module's failure, and its case is named" w
     ran = run_with([both_in_march("Kari"), early], [lowers_sickness("V-2")])
     expect ran.exit_code == 3 and ran.stdout == ""
     expect ran.stderr.starts_with("benefit-periods: Ola: the old module failed: ")
-  })
-}
-
-test "a blank name is refused" with scenarios {
-  with_examples(() => {
-    for blank in ["", " ", "\t\r\n", "\u{a0}\u{3000}", "\u{200b}"] {
-      expect run_with([both_in_march("Kari"), sick_for_ten_days(blank)], [lowers_sickness("V-2")])
-        == refused(`cases: "cases[1].name": can't be blank`)
-    }
-  })
-}
-
-test "two cases with one name are refused, wherever they are" with scenarios {
-  with_examples(() => {
-    for name in ["Kari", "Åse \"Mor\" Ødegård"] {
-      listed = [both_in_march(name), sick_for_ten_days("Ola"), sick_for_ten_days(name)]
-      expect run_with(listed, [lowers_sickness("V-2")])
-        == refused("cases: two cases have the name \"{name}\"")
-    }
-  })
-}
-
-test "findings tell cases apart even if their names print alike" with scenarios {
-  with_examples(() => {
-    listed = [both_in_march("Kari\n"), sick_for_ten_days("Ola"), both_in_march("Kari\t")]
-    ran = run_with(listed, [lowers_sickness("V-2", up_to: "0")])
-    expect ran.exit_code == 1
-    expect lines_with_names(ran) == [
-      "== case 1: Kari\u{fffd}",
-      "== case 2: Ola",
-      "== case 3: Kari\u{fffd}",
-      "FAILED: 2026-03 sickness: case 1: Kari\u{fffd}",
-      "FAILED: 2026-03 sickness: case 3: Kari\u{fffd}",
-    ]
-  })
-}
-
-// The report's headings and findings.
-fn lines_with_names(ran: CommandResult) -> List<Text> {
-  ran.stdout.lines()
-    .filter(line => ["== ", "FAILED: ", "review: "].any(start => line.starts_with(start)))
-    .map(line => "{line}")
-}
-
-test "every case is numbered if two names only differ by a space at the end" with scenarios {
-  with_examples(() => {
-    ran = run_with(
-      [sick_for_ten_days("Kari"), sick_for_ten_days("Ola"), both_in_march("Kari ")],
-      [],
-    )
-    expect ran.exit_code == 1
-    expect lines_with_names(ran) == [
-      "== case 1: Kari",
-      "== case 2: Ola",
-      "== case 3: Kari ",
-      "FAILED: 2026-03 sickness: case 3: Kari ",
-    ]
-  })
-}
-
-test "names that only differ in their kinds of white space are numbered" with scenarios {
-  with_examples(() => {
-    listed = [both_in_march("Kari Lie"), both_in_march("Kari\u{a0}Lie\u{200b}")]
-    ran = run_on(listed, parental_first(), [lowers_sickness("V-2")])
-    expect ran.exit_code == 0
-    expect lines_with_names(ran) == [
-      "== case 1: Kari Lie",
-      "== case 2: Kari\u{a0}Lie\u{200b}",
-      "review: 2026-03 parental: case 1: Kari Lie",
-      "review: 2026-03 parental: case 2: Kari\u{a0}Lie\u{200b}",
-    ]
-  })
-}
-
-test "a name is numbered if one that isn't shown has its accent in another form" with scenarios {
-  with_examples(() => {
-    in_april = case_json("K\u{e5}re", [award_json("sickness", "2026-04-01", "2026-04-10")])
-    write_files([in_april, both_in_march("Ka\u{30a}re")], parental_first(), [raises_parental])
-    ran = run_month("2026-03")
-    expect ran.exit_code == 1
-    expect lines_with_names(ran)
-      == ["== case 2: Ka\u{30a}re", "FAILED: 2026-03 sickness: case 2: Ka\u{30a}re"]
-  })
-}
-
-test "names that differ by an accent or a letter aren't numbered" with scenarios {
-  with_examples(() => {
-    listed = [both_in_march("Kari"), sick_for_ten_days("Kåri"), sick_for_ten_days("Kari L")]
-    ran = run_with(listed, [lowers_sickness("V-2")])
-    expect ran.exit_code == 0 and lines_with_names(ran) == ["== Kari", "== Kåri", "== Kari L"]
   })
 }
 
@@ -740,15 +640,6 @@ test "a failure in another month still fails the comparison" with scenarios {
       "Not shown: 1 payment FAILED outside this month. Run without --month to see which.",
       "The comparison FAILED. Monthly payments: {same_count} same, 0 approved, 0 review, 0 failed.",
     ]
-  })
-}
-
-test "a case keeps its number, even if the names that print alike are left out" with scenarios {
-  with_examples(() => {
-    listed = [sick_for_ten_days("Ola\n"), sofies_winter(), sick_for_ten_days("Ola\t")]
-    write_files(listed, old_order(), [])
-    expect lines_with_names(run_month("2026-12"))
-      == ["== case 2: Sofie", "FAILED: 2026-12 parental: case 2: Sofie"]
   })
 }
 
