@@ -1,11 +1,7 @@
-// These tests run the real main, and the real Python module, on a simulated machine.
-import server/scenarios { CommandResult, run_command, write_file }
-import ./cases { Award }
-import ./command/samples {
-  both_in_march, dates_raise_parental, half_sick, lowers_sickness, old_order, parental_first,
-  raises_parental, sick_for_ten_days,
-}
-import ./written { approvals_json, award_json, case_json, cases_json }
+// Runs the real main, and the real Python module, on a simulated machine. The tests here are of the
+// command as a whole, and command/ has a file for each topic.
+import server/scenarios { CommandResult, run_command }
+import ./written { approvals_json, cases_json }
 
 pub data Files { cases: Text, rules: Text, approved: Text }
 
@@ -100,95 +96,5 @@ test "a comparison doesn't pass if its report is lost" with scenarios {
     process.close_output()
     expect process.wait_for_exit(10s) == 3
     expect process.stderr().contains("the output is incomplete")
-  })
-}
-
-test "if Python fails on the last case, no report is printed" with scenarios {
-  early = Files { ..examples, cases: examples.cases.replace("2026-05-04", "2023-05-04") }
-  expect message_of(early.run(), 3)
-    .contains("16 June: the old module failed: ValueError: there are no rates for 2023-05-04")
-}
-
-fn with_examples(scene: fn()) { examples.on_machine(scene) }
-fn run_comparison() -> CommandResult { run_command(file_arguments) }
-
-fn write_files(listed_cases: [Text], rules_file: Str, listed_approvals: [Text]) {
-  write_file("cases", cases_json(listed_cases))
-  write_file("rules", rules_file)
-  write_file("approved", approvals_json(listed_approvals))
-}
-
-fn run_on(listed_cases: [Text], rules_file: Str, listed_approvals: [Text]) -> CommandResult {
-  write_files(listed_cases, rules_file, listed_approvals)
-  run_comparison()
-}
-
-// The list of approvals is `raises_parental`, and then these.
-fn run_with(listed_cases: [Text], more_approvals: [Text]) -> CommandResult {
-  run_on(listed_cases, parental_first(), [raises_parental] + more_approvals)
-}
-
-test "an award before 2024 is the old module's failure, and its case is named" with scenarios {
-  with_examples(() => {
-    early = case_json("Ola", [award_json("sickness", "2023-12-31", "2024-01-05")])
-    ran = run_with([both_in_march("Kari"), early], [lowers_sickness("V-2")])
-    expect ran.exit_code == 3 and ran.stdout == ""
-    expect ran.stderr.starts_with("benefit-periods: Ola: the old module failed: ")
-  })
-}
-
-fn run_month(month: Str) -> CommandResult {
-  run_command("cases --rules rules --approved approved --month {month}")
-}
-
-// The real old module, but with these payments left out of its answers.
-type ForgetfulModule { left_out: List<Text> }
-
-ForgetfulModule is OldSystem {
-  forward daily_rates
-
-  fn monthly_payments(self, awards: [Award]) -> OldSystem.monthly_payments {
-    answer = OldSystem.monthly_payments(awards)
-    :ok(listed) = answer else return answer
-    :ok(listed.filter(one => not @left_out.has("{one.month} {one.benefit.name}")))
-  }
-}
-
-fn sofie_with_parental_from(from: Str) -> Text {
-  case_json("Sofie", [
-    award_json("parental", from, "2026-12-31"),
-    half_sick("2026-12-07", "2026-12-31"),
-  ])
-}
-
-fn sofie_lacks(payment: Str) -> CommandResult {
-  CommandResult {
-    exit_code: 3,
-    stderr: "benefit-periods: Sofie: the old module failed: it listed no payment for {payment}\n",
-  }
-}
-
-test "a case that should fail doesn't pass if the old module lists no payments"
-    with scenarios,
-      OldSystem = ForgetfulModule { left_out: ["2026-12 sickness", "2026-12 parental"] } {
-  with_examples(() => {
-    listed = [sick_for_ten_days("Ola"), sofie_with_parental_from("2026-12-01")]
-    expect run_on(listed, old_order(), [dates_raise_parental]) == sofie_lacks("2026-12 sickness")
-  })
-}
-
-test "a payment that's missing in another month stops the report too"
-    with scenarios, OldSystem = ForgetfulModule { left_out: ["2026-12 parental"] } {
-  with_examples(() => {
-    write_files([sofie_with_parental_from("2026-11-01")], old_order(), [dates_raise_parental])
-    expect run_month(each("2026-11", "2062-03")) == sofie_lacks("2026-12 parental")
-  })
-}
-
-test "the old module has to list a payment of 0"
-    with scenarios, OldSystem = ForgetfulModule { left_out: ["2026-11 parental"] } {
-  with_examples(() => {
-    awards = ["sickness", "parental"].map(one => award_json(one, "2026-11-01", "2026-11-30"))
-    expect run_on([case_json("Sofie", awards)], old_order(), []) == sofie_lacks("2026-11 parental")
   })
 }
