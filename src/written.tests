@@ -42,4 +42,13 @@ pub fn amended(original: Str, listed: [Text]) -> Text {
   with_fields(original, `"amendments": [` + listed.join(", ") + "]")
 }
 
+pub fn approval_json(reference: Str, change: Str, may: Str, benefits: [Str]) -> Text {
+  json.object()
+    .put("reference", reference)
+    .put("change", change)
+    .put("may", may)
+    .put("benefits", benefits)
+    .finish()
+}
+
 pub fn approvals_json(listed: [Text]) -> Text { `{"approved": [` + listed.join(", ") + "]}" }

@@ -1,10 +1,10 @@
 // The option --month.
 import server/scenarios { CommandResult }
 import ../main { Files, message_of, refused }
-import ../written { amended, award_json, case_json, with_fields }
+import ../written { amended, amendment_json, award_json, case_json, with_fields }
 import ./samples {
-  dates_raise_parental, half_sick, old_order, protecting, raises_disability, sick_for_ten_days,
-  sofies_winter,
+  dates_raise_parental, half_sick, old_order, parental_first, protecting, raises_disability,
+  sick_for_ten_days, sofies_winter,
 }
 
 fn karis_spring() -> Text {
@@ -100,6 +100,55 @@ test "a case with no payment in the month is left out, but not one that's paid 0
       2028-02  sickness    0    0           0  same
 
       The comparison passed. Monthly payments: 2 same, 0 approved, 0 review, 0 failed.
+
+      """,
+  }
+}
+
+test "the cases that are shown have their own numbers, rules and findings" with scenarios {
+  listed = [
+    case_json("Kari\t", [award_json("sickness", "2026-02-01", "2026-02-10")]),
+    case_json("Ola", [
+      award_json("sickness", "2026-03-25", "2026-04-10"),
+      award_json("parental", "2026-03-25", "2026-04-10"),
+    ]),
+    case_json("Kari\n", [
+      award_json("sickness", "2026-03-30", "2026-04-02"),
+      award_json("sickness", "2026-04-29", "2026-05-05"),
+    ]),
+  ]
+  rules_file = amended(old_order(), [amendment_json("2026-04-06", parental_first())])
+  expect Files(listed, rules_file, []).run("--month 2026-04") == CommandResult {
+    exit_code: 1,
+    stdout: """
+      == case 2: Ola
+
+      From        To          Days  Rules       Benefit    Rate   Paid  Total  Offsets a day
+      2026-04-01  2026-04-05     5  original    sickness  1,000  1,000  5,000
+                                                parental    800      0      0  800 for sickness
+      2026-04-06  2026-04-10     5  2026-04-06  parental    800    800  4,000
+                                                sickness  1,000    200  1,000  800 for parental
+
+      Month    Benefit      Old    New  Difference  Verdict
+      2026-04  sickness  10,000  6,000      -4,000  FAILED
+                                            -4,000    NOT APPROVED: new_precedence
+      2026-04  parental       0  4,000      +4,000  review
+                                            +4,000    NOT APPROVED: new_precedence
+
+      == case 3: Kari\u{fffd}
+
+      From        To          Days  Rules       Benefit      Rate   Paid  Total  Offsets a day
+      2026-04-01  2026-04-02     2  original    sickness    1,000  1,000  2,000
+      2026-04-03  2026-04-05     3  original    no benefit
+      2026-04-06  2026-04-28    23  2026-04-06  no benefit
+      2026-04-29  2026-04-30     2  2026-04-06  sickness    1,000  1,000  2,000
+
+      Month    Benefit     Old    New  Difference  Verdict
+      2026-04  sickness  4,000  4,000           0  same
+
+      FAILED: 2026-04 sickness: case 2: Ola
+      review: 2026-04 parental: case 2: Ola
+      The comparison FAILED. Monthly payments: 1 same, 0 approved, 1 review, 1 failed.
 
       """,
   }

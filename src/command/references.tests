@@ -1,6 +1,7 @@
 // The references that approvals give.
 import server/scenarios { CommandResult }
 import ../main { refused }
+import ../written { approval_json }
 import ./samples { kari_with, lowers_sickness, raises_parental }
 
 fn bad_reference(at: Int) -> CommandResult {
@@ -17,8 +18,7 @@ test "a blank reference is refused" with scenarios {
 }
 
 test "a blank reference is refused even if no case needs its approval" with scenarios {
-  unused =
-    `{"reference": "  ", "change": "deduct_once", "may": "raise", "benefits": ["disability"]}`
+  unused = approval_json("  ", "deduct_once", "raise", ["disability"])
   expect kari_with([raises_parental, lowers_sickness("V-2"), unused]).run() == bad_reference(2)
 }
 

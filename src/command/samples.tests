@@ -1,9 +1,8 @@
 // Made-up cases, rules and approvals that several of the command's tests share, as JSON.
-import json
 import ../cases { Benefit }
 import ../main { Files }
 import ../rules { Rule }
-import ../written { amendment_json, award_json, case_json, rules_json, with_fields }
+import ../written { amendment_json, approval_json, award_json, case_json, rules_json, with_fields }
 
 pub fn half_sick(from: Str, to: Str) -> Text {
   with_fields(award_json("sickness", from, to), `"degree": 50`)
@@ -48,22 +47,13 @@ pub fn protecting(from: Str, disability_minimum: Int) -> Text {
   with_fields(amendment_json(from, old_order(disability_minimum)), `"protects_running": true`)
 }
 
-pub const raises_parental =
-  `{"reference": "V-1", "change": "new_precedence", "may": "raise", "benefits": ["parental"]}`
-
-pub const dates_raise_parental =
-  `{"reference": "V-1", "change": "dated_offsets", "may": "raise", "benefits": ["parental"]}`
-
-pub const raises_disability =
-  `{"reference": "V-6", "change": "protected_minimums", "may": "raise", "benefits": ["disability"]}`
+pub const raises_parental = approval_json("V-1", "new_precedence", "raise", ["parental"])
+pub const dates_raise_parental = approval_json("V-1", "dated_offsets", "raise", ["parental"])
+pub const raises_disability = approval_json("V-6", "protected_minimums", "raise", ["disability"])
 
 pub fn lowers_sickness(reference: Str, up_to: Str? = none) -> Text {
-  limit = if up_to is some(written) { `, "up_to": ` + written } else { "" }
-  `{"reference": `
-    + json.quote(reference)
-    + `, "change": "new_precedence", "may": "lower", "benefits": ["sickness"]`
-    + limit
-    + "}"
+  approval = approval_json(reference, "new_precedence", "lower", ["sickness"])
+  if up_to is some(written) { with_fields(approval, `"up_to": ` + written) } else { approval }
 }
 
 // Kari's March only passes if one of these approvals lets the new precedence lower her sickness.
