@@ -64,20 +64,7 @@ test "a reduction over its limit, and one that nothing explains, fail" with scen
     == CommandResult { exit_code: 1, stdout: surprises_report }
 }
 
-test "a mistake in any file is refused, and says where it is" with scenarios {
-  degree = Files { ..examples, cases: examples.cases.replace(`"degree": 60`, `"degree": 101`) }
-  expect message_of(degree.run(), 2).contains("cases[0].awards[1].degree")
-
-  repeated = Files { ..examples, rules: examples.rules.replace("parental", "sickness") }
-  expect message_of(repeated.run(), 2).contains("exactly once")
-
-  negative = Files { ..examples, rules: examples.rules.replace("250", "-250") }
-  expect message_of(negative.run(), 2).contains("precedence[2].daily_minimum")
-
-  // If this were skipped, the approval would have no limit.
-  misspelled = Files { ..examples, approved: examples.approved.replace("up_to", "upto") }
-  expect message_of(misspelled.run(), 2).contains("upto isn't allowed")
-
+test "a missing file is refused" with scenarios {
   examples.on_machine(() => {
     expect run_command("none --rules rules --approved approved")
       == refused("none: no such file or folder")

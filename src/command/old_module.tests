@@ -1,8 +1,8 @@
 // What the command does if the old module fails, or leaves a payment out.
 import server/scenarios { CommandResult }
 import ../cases { Award }
-import ../old_system { OldSystem }
 import ../main { Files, examples, message_of }
+import ../old_system { OldSystem }
 import ../written { award_json, case_json }
 import ./samples {
   both_in_march, dates_raise_parental, half_sick, lowers_sickness, old_order, parental_first,

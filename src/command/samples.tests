@@ -37,10 +37,14 @@ pub fn old_order(disability_minimum: Int = 0) -> Text {
   }))
 }
 
+// No benefit has a minimum.
+pub fn in_order(order: [Benefit]) -> Text {
+  rules_json(order.map(benefit => Rule { benefit, daily_minimum: 0 }))
+}
+
 // Parental comes first, so that a March with both benefits has 24,800 less sickness.
 pub fn parental_first() -> Text {
-  order: [Benefit] = [:parental, :sickness, :unemployment, :work_assessment, :disability]
-  rules_json(order.map(benefit => Rule { benefit, daily_minimum: 0 }))
+  in_order([:parental, :sickness, :unemployment, :work_assessment, :disability])
 }
 
 pub fn protecting(from: Str, disability_minimum: Int) -> Text {
