@@ -130,8 +130,7 @@ fn run(options: Options) -> Bool {
     fail Failure { exit_code: bad_input, message: "--month: no case has a payment in {month}" }
   }
 
-  has_amendments = not history.amendments.is_empty()
-  io.write_stdout(report.text(outcomes, has_amendments, options.month)) catch e {
+  io.write_stdout(report.text(outcomes, history, options.month)) catch e {
     fail Failure { exit_code: could_not_finish, message: "the output is incomplete: {e}" }
   }
 

@@ -2,20 +2,22 @@
 import printf
 import time { Date, YearMonth }
 import unicode
+import ./amendments { History }
+import ./cases { Name }
 import ./comparison { Outcome, Row }
 import ./difference { Part, Verdict }
 import ./timeline { Segment }
 
-// With a month, only that month is shown. The names, and whether the comparison passes, still come
+// With a month, only that month is shown. The layout, and whether the comparison passes, still come
 // from all the outcomes.
-pub fn text(outcomes: [Outcome], has_amendments: Bool, only: YearMonth? = none) -> Text {
+pub fn text(outcomes: [Outcome], history: History, only: YearMonth? = none) -> Text {
   // A finding is traced to its case by name.
   proved require every outcome in outcomes { not outcome.name.is_blank() }
   proved require outcomes.all_distinct(outcome => outcome.name)
   proved require every outcome in outcomes { outcome.adds_up() }
 
   // The tables are made of the outcomes as they are, or of each one's part that has the month.
-  claim before body(tabled, _, _) {
+  claim before Layout.body(_, tabled) {
     if only is some(month) {
       tabled == outcomes.filter(one => one.has_payment_in(month)).map(one => one.in_month(month))
     } else {
@@ -23,36 +25,47 @@ pub fn text(outcomes: [Outcome], has_amendments: Bool, only: YearMonth? = none) 
     }
   }
 
-  names = printed_names(outcomes)
-  month = only else return body(outcomes, names, has_amendments) + ending(outcomes, outcomes)
-
-  var shown = List<Outcome>(), shown_names = List<Text>()
-  for at, outcome in outcomes {
-    if not outcome.has_payment_in(month) { continue }
-    shown.push(outcome.in_month(month))
-    shown_names.push(names[at])
-  }
-
-  body(shown, shown_names, has_amendments) + ending(shown, outcomes)
+  layout = Layout { printed_names: printed_names(outcomes), columns: segment_columns(history) }
+  shown: [Outcome] = if only is some(month) { parts_in(month, outcomes) } else { outcomes }
+  layout.body(shown) + ending(shown, outcomes)
 }
 
-fn body(shown: [Outcome], names: [Text], has_amendments: Bool) -> Text {
-  var output = ""
-  for at, outcome in shown {
-    output.add("== {names[at]}\n\n")
-    output.add(timeline_table(outcome.segments, has_amendments) + "\n")
-    output.add(comparison_table(outcome.rows) + "\n")
+// Returns the month's part of each outcome that has a payment in it.
+fn parts_in(month: YearMonth, outcomes: [Outcome]) -> List<Outcome> {
+  proved require every outcome in outcomes { outcome.adds_up() }
+  claim result == outcomes.filter(one => one.has_payment_in(month)).map(one => one.in_month(month))
+
+  var parts = List<Outcome>()
+  for outcome in outcomes {
+    if outcome.has_payment_in(month) { parts.push(outcome.in_month(month)) }
   }
 
-  output + findings(shown, names)
+  parts
+}
+
+// What's decided once for the whole report.
+data Layout { printed_names: Map<Name, Text>, columns: List<SegmentColumn> }
+
+fn Layout.body(self, shown: [Outcome]) -> Text {
+  var tables = "", findings = ""
+  for outcome in shown {
+    name = @printed_names[outcome.name]
+    tables.add("== {name}\n\n")
+    tables.add(timeline_table(outcome.segments, @columns) + "\n")
+    tables.add(comparison_table(outcome.rows) + "\n")
+    findings.add(findings_of(name, outcome.rows))
+  }
+
+  tables + findings
 }
 
 // If two names look alike, all the cases are numbered, since a number on just those could make them
 // look like yet another.
-fn printed_names(outcomes: [Outcome]) -> List<Text> {
-  names = outcomes.map(outcome => printf.replace_control_chars(outcome.name))
-  if Set.of(names.map(name => appearance(name))).size == names.size { return names }
-  List.filled_by(names.size, at => "case {at + 1}: {names[at]}")
+fn printed_names(outcomes: [Outcome]) -> Map<Name, Text> {
+  var names = Map.of(outcomes, one => (one.name, printf.replace_control_chars(one.name)))
+  if Set.of(names.map((_, printed) => appearance(printed))).size == names.size { return names }
+  for at, one in outcomes { names[one.name].insert(0, "case {at + 1}: ") }
+  names
 }
 
 // Two printed names look alike if this is the same for both. White space is left out first, since
@@ -61,46 +74,64 @@ fn appearance(printed: Str) -> Text {
   unicode.nfc(Text.from_chars(printed.chars.filter(c => not "{c}".is_blank())))
 }
 
-fn timeline_table(segments: [Segment], has_amendments: Bool) -> Text {
-  var headings: List<Text> = [
-    "From", "To", "Days", "Benefit", "Rate", "Paid", "Total", "Offsets a day",
+// A timeline begins with these columns, which only a segment's first line fills in.
+table SegmentColumn | heading: Text | alignment: unicode.Align {
+  from              | "From"        | :left
+  to                | "To"          | :left
+  days              | "Days"        | :right
+  rules             | "Rules"       | :left
+}
+
+fn segment_columns(history: History) -> List<SegmentColumn> {
+  if history.amendments.is_empty() { [:from, :to, :days] } else { [:from, :to, :days, :rules] }
+}
+
+fn SegmentColumn.cell(self, segment: Segment) -> Text {
+  match self {
+    :from => "{Date.from_day_number(segment.from)}"
+    :to => "{Date.from_day_number(segment.to)}"
+    :days => segment.day_count().with_commas()
+    :rules => if segment.terms.amended_on is some(day) { "{day}" } else { "original" }
+  }
+}
+
+// These follow, with a line for each of the segment's benefits.
+table BenefitColumn | heading: Text   | alignment: unicode.Align {
+  benefit           | "Benefit"       | :left
+  rate              | "Rate"          | :right
+  paid              | "Paid"          | :right
+  total             | "Total"         | :right
+  offsets           | "Offsets a day" | :left
+}
+
+// `at` is the benefit's position in the segment's entitlements.
+fn BenefitColumn.cell(self, segment: Segment, at: Size) -> Text {
+  match self {
+    :benefit => segment.daily.entitlements[at].benefit.name
+    :rate => segment.daily.entitlements[at].rate.with_commas()
+    :paid => segment.daily.paid[at].with_commas()
+    :total => (segment.daily.paid[at] * segment.day_count()).with_commas()
+    :offsets => describe_offsets(segment, at)
+  }
+}
+
+fn timeline_table(segments: [Segment], columns: [SegmentColumn]) -> Text {
+  var rows: List<List<Text>> = [
+    columns.map(column => column.heading) + BenefitColumn.all.map(column => column.heading),
   ]
-  var alignments: List<unicode.Align> = [:left, :left, :right, :left, :right, :right, :right]
-  if has_amendments {
-    headings.insert(3, "Rules")
-    alignments.insert(3, :left)
-  }
-
-  var rows: List<List<Text>> = [headings]
   for segment in segments {
-    var dates: List<Text> = [
-      "{Date.from_day_number(segment.from)}",
-      "{Date.from_day_number(segment.to)}",
-      segment.day_count().with_commas(),
-    ]
-
-    if has_amendments {
-      dates.push(if segment.terms.amended_on is some(day) { "{day}" } else { "original" })
-    }
-
-    if segment.daily.entitlements.is_empty() { rows.push(dates + ["no benefit"]) }
-    for at, entitlement in segment.daily.entitlements {
-      paid = segment.daily.paid[at]
-      rows.push(
-        dates + [
-          entitlement.benefit.name,
-          entitlement.rate.with_commas(),
-          paid.with_commas(),
-          (paid * segment.day_count()).with_commas(),
-          describe_offsets(segment, at),
-        ]
-      )
-
-      for edit cell in dates { cell.clear() }
+    var leading = columns.map(column => column.cell(segment))
+    if segment.daily.entitlements.is_empty() { rows.push(leading + ["no benefit"]) }
+    for at in 0..segment.daily.entitlements.size {
+      rows.push(leading + BenefitColumn.all.map(column => column.cell(segment, at)))
+      for edit cell in leading { cell.clear() }
     }
   }
 
-  unicode.format_table(rows, alignments)
+  unicode.format_table(
+    rows,
+    columns.map(column => column.alignment) + BenefitColumn.all.map(column => column.alignment),
+  )
 }
 
 fn describe_offsets(segment: Segment, target: Size) -> Text {
@@ -174,14 +205,12 @@ fn signed(amount: Int) -> Text {
   if amount > 0 { "+{amount.with_commas()}" } else { amount.with_commas() }
 }
 
-fn findings(outcomes: [Outcome], names: [Text]) -> Text {
+fn findings_of(name: Str, compared: [Row]) -> Text {
   var output = ""
-  for at, outcome in outcomes {
-    for row in outcome.rows {
-      verdict = row.difference.verdict()
-      if verdict is :failed | :review {
-        output.add("{verdict.label}: {row.month} {row.benefit.name}: {names[at]}\n")
-      }
+  for row in compared {
+    verdict = row.difference.verdict()
+    if verdict is :failed | :review {
+      output.add("{verdict.label}: {row.month} {row.benefit.name}: {name}\n")
     }
   }
 

@@ -1,8 +1,7 @@
 // These tests read the printed report back, since no claim says what it prints.
 import time { YearMonth }
-import ./amendments { History }
 import ./approvals { Approval, Direction, Reference }
-import ./cases { Benefit, Case, Kroner, Name }
+import ./cases { Benefit, Case, Kroner }
 import ./changes { Change }
 import ./helpers {
   DrawnAmendment, DrawnAward, DrawnRules, award, date, drawn_amendments, drawn_awards, history_of,
@@ -122,7 +121,7 @@ test "a report's figures and verdicts follow from its own lines" (
   awards = drawn_awards("2026-10-15", first, more)
   history = history_of(drawn.rules(), drawn_amendments("2026-10-15", later))
   outcome = comparison.examine(Case { name: "Kari", awards }, history, drawn_list(approvals))
-  printed = text([outcome], has_amendments: not later.is_empty())
+  printed = text([outcome], history)
   [_, timeline, compared, ending] =
     printed.split_text("\n\n").list() else panic("a report has four parts")
 
@@ -197,7 +196,7 @@ test "each finding names its own case's heading, and no other" (
 ) {
   names = Set.of(drawn.filter_map(((start, end)) => Name.of(start.written + end.written))).keys()
   outcome = with_one_finding()
-  printed = text(names.map(name => Outcome { ..outcome, name }), has_amendments: false)
+  printed = text(names.map(name => Outcome { ..outcome, name }), history_of(sample_rules()))
   headings = printed.lines().filter_map(line => line.strip_prefix("== "))
   findings = printed.lines().filter_map(line => line.strip_prefix("review: 2026-03 parental: "))
   expect findings == headings and headings.size == names.size
@@ -221,7 +220,7 @@ test "findings give their cases' numbers just if two names look alike" (
   look_alike = Set.of(seen_by_name.values()).size < names.size
   outcome = with_one_finding()
   only = if is_one_month { month("2026-03") } else { none }
-  printed = text(names.map(name => Outcome { ..outcome, name }), has_amendments: false, only)
+  printed = text(names.map(name => Outcome { ..outcome, name }), history_of(sample_rules()), only)
   findings = printed.lines().filter_map(line => line.strip_prefix("review: 2026-03 parental: "))
   for at, name in names {
     place = if look_alike { "case {at + 1}: " } else { "" }
@@ -233,7 +232,7 @@ test "a character only fails to tell two names apart if it's blank as it's print
   plain = Outcome { name: "Kari", segments: [], rows: [] }
   for code in 0..=0x10ffff {
     c = Char.of(u32(code)) else continue
-    is_numbered = printed_names([plain, Outcome { ..plain, name: "Ka{c}ri" }])[0] != "Kari"
+    is_numbered = printed_names([plain, Outcome { ..plain, name: "Ka{c}ri" }])["Kari"] != "Kari"
     expect is_numbered == (Name.of(printf.replace_control_chars("{c}")) is none)
   }
 }
@@ -267,12 +266,12 @@ test "a month's report has the whole report's days and payments, and its totals 
   history = history_of(drawn.rules(), drawn_amendments("2026-10-15", later))
   outcome = comparison.examine(Case { name: "Kari", awards }, history, drawn_list(approvals))
   has_amendments = not later.is_empty()
-  whole = text([outcome], has_amendments)
+  whole = text([outcome], history)
   [_, whole_timeline, whole_comparison, whole_ending] =
     whole.split_text("\n\n").list() else panic("a report has four parts")
 
   for only in month("2026-09").through(month("2027-02")) {
-    printed = text([outcome], has_amendments, only)
+    printed = text([outcome], history, only)
     expect printed.contains("The comparison passed.") == whole.contains("The comparison passed.")
     rows = printed_rows(whole_comparison).filter(row => row.key.0 == only)
     if rows.is_empty() {
