@@ -1,12 +1,11 @@
 // The rules file: the original rules, and the amendments that replace them from a set day.
 import json { Json }
 import time { Date, DayNumber }
-import ./rules { Rule, lists_each_benefit_once }
+import ./rules { Rule, Rules }
 
 // It's in force from its day until the next amendment begins. If it protects running benefits, it
 // doesn't lower their minimums (schedule.stet).
-pub data Amendment { from: Date, precedence: List<Rule>, protects_running: Bool = false }
-  where lists_each_benefit_once(precedence), "the precedence has to list each benefit exactly once"
+pub data Amendment { from: Date, rules: Rules, protects_running: Bool = false }
 
 pub fn Amendment.first_day(self) -> DayNumber {
   claim Date.from_day_number(result) == @from
@@ -15,14 +14,50 @@ pub fn Amendment.first_day(self) -> DayNumber {
 }
 
 // The amendments may be in any order.
-pub data RulesFile { precedence: List<Rule>, amendments: List<Amendment> = [] }
-  where lists_each_benefit_once(precedence), "the precedence has to list each benefit exactly once"
+pub data RulesFile { original: Rules, amendments: List<Amendment> = [] }
 
 pub RulesFile is Json
 
+// The file has each precedence as a plain list, which is checked once the rest of its object has
+// been read. A `format.Flat<Rules>` field would be shorter, but would change which mistake is
+// reported first.
+pub data WrittenAmendment { from: Date, precedence: List<Rule>, protects_running: Bool = false }
+pub data WrittenFile { precedence: List<Rule>, amendments: List<Amendment> = [] }
+
+pub Amendment is StandIn {
+  rejection = rules.bad_precedence
+
+  fn stand_in(self) -> WrittenAmendment {
+    WrittenAmendment {
+      from: @from,
+      precedence: @rules.precedence,
+      protects_running: @protects_running,
+    }
+  }
+
+  fn from_stand_in(take written: WrittenAmendment) -> Amendment? {
+    Amendment {
+      from: written.from,
+      rules: try Rules.of(take written.precedence),
+      protects_running: written.protects_running,
+    }
+  }
+}
+
+pub RulesFile is StandIn {
+  rejection = rules.bad_precedence
+
+  fn stand_in(self) -> WrittenFile {
+    WrittenFile { precedence: @original.precedence, amendments: @amendments }
+  }
+
+  fn from_stand_in(take written: WrittenFile) -> RulesFile? {
+    RulesFile { original: try Rules.of(take written.precedence), amendments: written.amendments }
+  }
+}
+
 // The rules for all time. The amendments are sorted once, so that no case has to read them all.
-pub type History { pub readonly original: List<Rule>, pub readonly amendments: List<Amendment> }
-  claim lists_each_benefit_once(@original)
+pub type History { pub readonly original: Rules, pub readonly amendments: List<Amendment> }
   claim every later in 0..@amendments.size {
     every earlier in 0..later {
       @amendments[earlier].first_day() < @amendments[later].first_day()
@@ -30,7 +65,7 @@ pub type History { pub readonly original: List<Rule>, pub readonly amendments: L
   }
 
 pub spec fn History.is_from(self, file: RulesFile) -> Bool {
-  @original == file.precedence and is_permutation(@amendments, file.amendments)
+  @original == file.original and is_permutation(@amendments, file.amendments)
 }
 
 // Two amendments begin on this day. A `where` couldn't say which day it was.
@@ -47,7 +82,7 @@ pub fn History.of(file: RulesFile) -> History {
     }
   }
 
-  History { original: file.precedence, amendments: in_order }
+  History { original: file.original, amendments: in_order }
 }
 
 // Returns the latest amendment that has begun by this day, or none if the original rules hold.
@@ -64,12 +99,11 @@ pub fn History.in_force(self, day: Int) -> read Amendment? {
   @amendments[begun - 1]
 }
 
-pub fn History.precedence_on(self, day: Int) -> [Rule] {
-  claim lists_each_benefit_once(result)
+pub fn History.rules_on(self, day: Int) -> read Rules {
   claim if @in_force(day) is none { result == @original }
-  claim if @in_force(day) is some(found) { result == found.precedence }
+  claim if @in_force(day) is some(found) { result == found.rules }
 
-  if @in_force(day) is some(amendment) { amendment.precedence } else { @original }
+  if @in_force(day) is some(amendment) { amendment.rules } else { @original }
 }
 
 // The two only differ in amendments that begin after this day.

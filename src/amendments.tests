@@ -68,10 +68,9 @@ test "a day that doesn't exist or isn't in its form is refused, and its field is
 }
 
 fn amended_on(days: [Str]) -> History {
-  precedence = sample_rules().precedence
   History.of(RulesFile {
-    precedence,
-    amendments: days.map(day => Amendment { from: date(day), precedence }),
+    original: sample_rules(),
+    amendments: days.map(day => Amendment { from: date(day), rules: sample_rules() }),
   })
 }
 

@@ -103,7 +103,7 @@ test "each change is measured with each day's rules, and an amendment approves n
     precedence: Benefit.all.map(benefit => rules.Rule { benefit, daily_minimum: 200 }),
   }
 
-  amendment = Amendment { from: date("2026-06-11"), precedence: sample_rules().precedence }
+  amendment = Amendment { from: date("2026-06-11"), rules: sample_rules() }
   awards = [
     award(:unemployment, "2026-06-01", "2026-06-30"),
     award(:work_assessment, "2026-06-01", "2026-06-30"),

@@ -27,7 +27,7 @@ pub fn sample_rules() -> Rules {
 }
 
 pub fn history_of(original: Rules, listed: [Amendment] = []) -> History {
-  History.of(RulesFile { precedence: original.precedence, amendments: listed })
+  History.of(RulesFile { original, amendments: listed })
 }
 
 pub fn schedule_of(awards: Awards, original: Rules, listed: [Amendment] = []) -> Schedule {
@@ -80,8 +80,11 @@ pub fn drawn_amendments(earliest: Str, drawn: [DrawnAmendment]) -> List<Amendmen
   for one in drawn {
     from = Date.from_day_number(date(earliest).day_number() + one.start)
     if listed.any(had => had.from == from) { continue }
-    precedence = one.drawn.rules().precedence
-    listed.push(Amendment { from, precedence, protects_running: one.protects_running })
+    listed.push(Amendment {
+      from,
+      rules: one.drawn.rules(),
+      protects_running: one.protects_running,
+    })
   }
 
   listed

@@ -6,11 +6,20 @@ import ./offsets { Entitlement }
 pub data Rule { benefit: Benefit, daily_minimum: Kroner }
 
 // A benefit is reduced by those that come before it.
-pub data Rules { precedence: List<Rule> }
-  where lists_each_benefit_once(precedence), "the precedence has to list each benefit exactly once"
+pub data Rules { precedence: List<Rule> } where lists_each_benefit_once(precedence)
 
-pub fn lists_each_benefit_once(precedence: [Rule]) -> Bool {
+fn lists_each_benefit_once(precedence: [Rule]) -> Bool {
   Benefit.all.all(benefit => precedence.count(rule => rule.benefit == benefit) == 1)
+}
+
+// What to tell the user if `Rules.of` returns none.
+pub const bad_precedence = "the precedence has to list each benefit exactly once"
+
+pub fn Rules.of(take precedence: List<Rule>) -> Rules? {
+  claim (result is not none) == lists_each_benefit_once(precedence)
+  claim if result is some(rules) { rules.precedence == precedence }
+
+  if lists_each_benefit_once(precedence) { Rules { precedence } } else { none }
 }
 
 pub spec fn listed_minimum(precedence: [Rule], benefit: Benefit) -> Int {
@@ -18,21 +27,20 @@ pub spec fn listed_minimum(precedence: [Rule], benefit: Benefit) -> Int {
   precedence[at].daily_minimum
 }
 
-pub proof fn each_rule_gives_its_minimum(precedence: [Rule]) {
-  require lists_each_benefit_once(precedence)
-  claim every rule in precedence {
-    listed_minimum(precedence, rule.benefit) == rule.daily_minimum
+pub proof fn each_rule_gives_its_minimum(rules: Rules) {
+  claim every rule in rules.precedence {
+    listed_minimum(rules.precedence, rule.benefit) == rule.daily_minimum
   }
 
   claim every benefit: Benefit {
-    any rule in precedence { rule.benefit == benefit }
+    any rule in rules.precedence { rule.benefit == benefit }
   }
 }
 
-pub fn minimum_in(precedence: [Rule], benefit: Benefit) -> Kroner {
-  claim result == listed_minimum(precedence, benefit)
+pub fn Rules.minimum_of(self, benefit: Benefit) -> Kroner {
+  claim result == listed_minimum(@precedence, benefit)
 
-  found = precedence.first_where(rule => rule.benefit == benefit)
+  found = @precedence.first_where(rule => rule.benefit == benefit)
     else panic("the rules list every benefit")
   found.daily_minimum
 }

@@ -3,7 +3,7 @@ import time { Date, DayNumber, YearMonth }
 import ./amendments { History }
 import ./calendar { Calendar, Rates }
 import ./cases { Benefit }
-import ./rules { Rule, Rules, listed_minimum, minimum_in }
+import ./rules { Rule, Rules, listed_minimum }
 
 pub data Terms {
   amended_on: Date?,    // when the amendment in force began, or none under the original rules
@@ -25,7 +25,7 @@ pub fn Schedule.on(self, day: Int) -> read Frozen<Terms> {
 spec fn due_minimum(days: Calendar, history: History, benefit: Benefit, day: Int) -> Int {
   decreases day - days.first
 
-  stated = listed_minimum(history.precedence_on(day), benefit)
+  stated = listed_minimum(history.rules_on(day).precedence, benefit)
   if not days.is_running(benefit, day) { return stated }
   before = due_minimum(days, history, benefit, day - 1)
   if history.in_force(day) is some(amendment) and amendment.first_day() == day {
@@ -37,7 +37,7 @@ spec fn due_minimum(days: Calendar, history: History, benefit: Benefit, day: Int
 
 // The order is the one in force, and the minimums are those that are due.
 spec fn Terms.are_due(self, days: Calendar, history: History, day: Int) -> Bool {
-  stated = history.precedence_on(day)
+  stated = history.rules_on(day).precedence
   @amended_on == history.in_force(day)?.from
     and @rules.precedence.map(rule => rule.benefit) == stated.map(rule => rule.benefit)
     and (every rule in @rules.precedence {
@@ -56,7 +56,7 @@ pub spec fn Schedule.follows(self, history: History) -> Bool {
 pub fn Schedule.of(take days: Calendar, history: History) -> Schedule {
   claim result.calendar == days and result.follows(history)
 
-  proof rules.each_rule_gives_its_minimum(history.precedence_on(days.first))
+  proof rules.each_rule_gives_its_minimum(history.rules_on(days.first))
   var terms = List<Frozen<Terms>>(), current = Frozen.of(stated_terms(history, days.first))
   for day in days.first..days.last + 1 {
     invariant terms.size == day - days.first
@@ -82,11 +82,7 @@ pub fn Schedule.of(take days: Calendar, history: History) -> Schedule {
 
 // A day's terms if no benefit keeps a minimum.
 fn stated_terms(history: History, day: Int) -> Terms {
-  Terms {
-    amended_on: history.in_force(day)?.from,
-    rules: Rules { precedence: history.precedence_on(day) },
-    kept: [],
-  }
+  Terms { amended_on: history.in_force(day)?.from, rules: history.rules_on(day), kept: [] }
 }
 
 // `before` is the terms of the day before.
@@ -94,8 +90,8 @@ fn next_terms(before: Terms, days: Calendar, history: History, day: Int) -> Term
   proved require days.first < day <= days.last, before.are_due(days, history, day - 1)
   claim result.are_due(days, history, day)
 
-  proof rules.each_rule_gives_its_minimum(history.precedence_on(day))
-  proof rules.each_rule_gives_its_minimum(before.rules.precedence)
+  proof rules.each_rule_gives_its_minimum(history.rules_on(day))
+  proof rules.each_rule_gives_its_minimum(before.rules)
   proof minimum_follows_the_day_before(days, history, day)
   prove every benefit: Benefit {
     listed_minimum(before.rules.precedence, benefit) == due_minimum(days, history, benefit, day - 1)
@@ -105,11 +101,10 @@ fn next_terms(before: Terms, days: Calendar, history: History, day: Int) -> Term
   if history.in_force(day)?.protects_running != true { return stated }
   kept = Benefit.all.filter(
     benefit => days.is_running(benefit, day)
-      and minimum_in(before.rules.precedence, benefit)
-        > minimum_in(stated.rules.precedence, benefit)
+      and before.rules.minimum_of(benefit) > stated.rules.minimum_of(benefit)
   )
   precedence = stated.rules.precedence.map(rule => if kept.has(rule.benefit) {
-    Rule { ..rule, daily_minimum: minimum_in(before.rules.precedence, rule.benefit) }
+    Rule { ..rule, daily_minimum: before.rules.minimum_of(rule.benefit) }
   } else {
     rule
   })
@@ -142,7 +137,7 @@ pub fn Schedule.days_in(self, month: YearMonth) -> List<Day> {
 proof fn minimum_follows_the_day_before(days: Calendar, history: History, day: DayNumber) {
   decreases day - days.first
   claim every benefit: Benefit {
-    stated = listed_minimum(history.precedence_on(day), benefit)
+    stated = listed_minimum(history.rules_on(day).precedence, benefit)
     due_minimum(days, history, benefit, day)
       == if days.is_running(benefit, day) and history.in_force(day)?.protects_running == true {
         max(stated, due_minimum(days, history, benefit, day - 1))
@@ -179,7 +174,7 @@ pub proof fn protected_minimums_never_fall(
     >= listed_minimum(plan.on(day - 1).rules.precedence, benefit)
 
   minimum_follows_the_day_before(plan.calendar, history, day)
-  rules.each_rule_gives_its_minimum(plan.on(day).rules.precedence)
+  rules.each_rule_gives_its_minimum(plan.on(day).rules)
 }
 
 // A day's order and minimums don't depend on any amendment that begins after it.

@@ -14,17 +14,17 @@ test "the last possible day has a month" {
 }
 
 test "each day has the rules that are in force on it" {
-  original = sample_rules().precedence
-  reversed = original.reversed()
+  original = sample_rules()
+  reversed = Rules { precedence: original.precedence.reversed() }
   plan = schedule_of([award(:sickness, "2026-06-01", "2026-06-04")], sample_rules(), [
-    Amendment { from: date("2026-06-04"), precedence: original },
-    Amendment { from: date("2026-06-05"), precedence: reversed },
-    Amendment { from: date("2026-06-02"), precedence: reversed },
+    Amendment { from: date("2026-06-04"), rules: original },
+    Amendment { from: date("2026-06-05"), rules: reversed },
+    Amendment { from: date("2026-06-02"), rules: reversed },
   ])
 
   expect plan.terms.map(terms => terms.amended_on?.day) == [none, 2, 2, 4]
   expect plan.days_in(month("2026-06")).map(day => day.rules.precedence)
-    == [original, reversed, reversed, original]
+    == [original, reversed, reversed, original].map(one => one.precedence)
 }
 
 // The sample rules, in which disability's minimum is 300, with another minimum from a day in June.
@@ -33,7 +33,7 @@ fn june_amendment(day: Int, minimum: Kroner, protects_running: Bool = true) -> A
     if rule.benefit == :disability { Rule { ..rule, daily_minimum: minimum } } else { rule }
   })
 
-  Amendment { from: date("2026-06-0{day}"), precedence, protects_running }
+  Amendment { from: date("2026-06-0{day}"), rules: Rules { precedence }, protects_running }
 }
 
 fn disability(from: Int, to: Int) -> Award {
@@ -45,7 +45,7 @@ fn minimums(awards: Awards, listed: [Amendment]) -> Text {
   schedule_of(awards, sample_rules(), listed).terms
     .map(terms => {
       star = if terms.kept.has(:disability) { "*" } else { "" }
-      "{minimum_in(terms.rules.precedence, :disability)}{star}"
+      "{terms.rules.minimum_of(:disability)}{star}"
     })
     .join(" ")
 }
@@ -74,7 +74,8 @@ test "a renewal at any rate is no break, but one day without the benefit is" {
 test "an award with a rate of 0 keeps a benefit running" {
   unpaid = Award { ..award(:unemployment, "2026-06-01", "2026-06-02"), yearly_income: 0 }
   precedence = Benefit.all.map(benefit => Rule { benefit, daily_minimum: 0 })
-  plan = schedule_of([unpaid], sample_rules(), [Amendment { ..june_amendment(2, 0), precedence }])
+  amendment = Amendment { ..june_amendment(2, 0), rules: Rules { precedence } }
+  plan = schedule_of([unpaid], sample_rules(), [amendment])
   expect plan.calendar.days.map(day => day.get(:unemployment)) == [0, 0]
   expect plan.terms[1].kept == [:unemployment]
 }
@@ -97,7 +98,8 @@ test "a kept minimum is carried on until an amendment matches it or doesn't prot
 test "one benefit's break doesn't end another's kept minimum, and the order is never kept" {
   precedence = Benefit.all.reversed().map(benefit => Rule { benefit, daily_minimum: 0 })
   awards: Awards = [disability(1, 3), award(:unemployment, "2026-06-01", "2026-06-02")]
-  plan = schedule_of(awards, sample_rules(), [Amendment { ..june_amendment(2, 0), precedence }])
+  amendment = Amendment { ..june_amendment(2, 0), rules: Rules { precedence } }
+  plan = schedule_of(awards, sample_rules(), [amendment])
   expect plan.terms.map(terms => terms.kept) == [[], [:unemployment, :disability], [:disability]]
   expect plan.terms[2].rules.precedence
     == [Rule { benefit: :disability, daily_minimum: 300 }] + precedence[1..]

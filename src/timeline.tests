@@ -50,7 +50,7 @@ test "an amendment does, even if it changes nothing or falls in a gap" {
     award(:sickness, "2026-01-20", "2026-01-31"),
   ]
   listed = ["2026-01-01", "2026-01-05", "2026-01-15", "2026-01-31", "2026-02-01"].map(
-    day => Amendment { from: date(day), precedence: sample_rules().precedence }
+    day => Amendment { from: date(day), rules: sample_rules() }
   )
   expect outline(awards, listed) == [
     "2026-01-01 2026-01-04 [1000]",
@@ -91,7 +91,7 @@ data PlainDay { amended_on: Date?, entitlements: List<Entitlement>, kept: Set<Be
 fn plain_day(days: Calendar, original: Rules, listed: [Amendment], day: Date) -> PlainDay {
   amendment = listed.filter(one => one.from <= day).max_by(one => one.from)
   var plain = PlainDay { amended_on: amendment?.from, entitlements: [], kept: Set() }
-  for rule in amendment?.precedence else original.precedence {
+  for rule in (amendment?.rules else original).precedence {
     rate = plain_rate(days, rule.benefit, day) else continue
     var minimum = rule.daily_minimum, since = day
     loop {
@@ -99,7 +99,7 @@ fn plain_day(days: Calendar, original: Rules, listed: [Amendment], day: Date) ->
       if plain_rate(days, rule.benefit, before) is none { break }
       if listed.any(one => one.from == since and not one.protects_running) { break }
       earlier = listed.filter(one => one.from <= before).max_by(one => one.from)
-      for had in earlier?.precedence else original.precedence {
+      for had in (earlier?.rules else original).precedence {
         if had.benefit == rule.benefit { minimum = max(minimum, had.daily_minimum) }
       }
 
