@@ -6,6 +6,7 @@ import ./calendar { Calendar }
 import ./cases { Award, Benefit, Case, Name }
 import ./changes { Stages }
 import ./difference { Difference }
+import ./months
 import ./old_system { MonthlyPayments, OldSystemError }
 import ./schedule { Schedule }
 import ./timeline { Segment }
@@ -58,9 +59,7 @@ spec fn has_every_payment(payments: MonthlyPayments, awards: [Award]) -> Bool {
   every award in awards {
     every month: YearMonth {
       every day: DayNumber {
-        if award.has_day(day) and calendar.is_in(month, day) {
-          payments.has((month, award.benefit))
-        }
+        if award.has_day(day) and months.is_in(month, day) { payments.has((month, award.benefit)) }
       }
     }
   }
@@ -129,7 +128,7 @@ proof fn no_award_is_missed(
   prove every benefit: Benefit {
     every month: YearMonth {
       every day: DayNumber {
-        if plan.calendar.awards(benefit, day) and calendar.is_in(month, day) {
+        if plan.calendar.awards(benefit, day) and months.is_in(month, day) {
           timeline.is_listed(segments, month, benefit)
         }
       }

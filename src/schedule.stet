@@ -3,6 +3,7 @@ import time { Date, DayNumber, YearMonth }
 import ./amendments { History }
 import ./calendar { Calendar, Rates }
 import ./cases { Benefit }
+import ./months
 import ./rules { Rule, Rules, listed_minimum }
 
 pub data Terms {
@@ -123,10 +124,9 @@ pub fn Schedule.day(self, day: Int) -> Day {
 }
 
 pub fn Schedule.days_in(self, month: YearMonth) -> List<Day> {
-  claim result
-    == calendar.dates_in(month, @calendar.first, @calendar.last + 1).map(day => @day(day))
+  claim result == months.dates_in(month, @calendar.first, @calendar.last + 1).map(day => @day(day))
 
-  proof calendar.dates_are_a_range(month, @calendar.first, @calendar.last)
+  proof months.dates_are_a_range(month, @calendar.first, @calendar.last)
   from = max(month.first_day().day_number(), @calendar.first)
   to = min(month.last_day().day_number(), @calendar.last)
   if from > to { return [] }

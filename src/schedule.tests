@@ -4,13 +4,13 @@ import ./helpers { award, date, month, sample_rules, schedule_of }
 
 test "months are cut to the case, and know about leap years" {
   plan = schedule_of([award(:sickness, "2027-12-30", "2028-03-01")], sample_rules())
-  months = month("2027-11").through(month("2028-04"))
-  expect months.map(one => plan.days_in(one).size) == [0, 2, 31, 29, 1, 0]
+  asked = month("2027-11").through(month("2028-04"))
+  expect asked.map(one => plan.days_in(one).size) == [0, 2, 31, 29, 1, 0]
 }
 
 test "the last possible day has a month" {
   plan = schedule_of([award(:sickness, "9999-12-31", "9999-12-31")], sample_rules())
-  expect plan.days_in(calendar.month_of(plan.calendar.last)).size == 1
+  expect plan.days_in(months.month_of(plan.calendar.last)).size == 1
 }
 
 test "each day has the rules that are in force on it" {

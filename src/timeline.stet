@@ -1,8 +1,8 @@
 // The new calculation: a case is cut into dated segments, in each of which every day pays the same.
 import time { DayNumber, YearMonth }
 import ./amendments { History }
-import ./calendar
 import ./cases { Benefit }
+import ./months
 import ./offsets { Settlement }
 import ./old_system { MonthlyPayments }
 import ./schedule { Schedule, Terms }
@@ -102,19 +102,19 @@ pub proof fn lists_what_is_awarded(
   day: Int,
 ) {
   require is_timeline_of(timeline, plan), plan.calendar.awards(benefit, day)
-  require calendar.is_in(month, day)
+  require months.is_in(month, day)
   claim is_listed(timeline, month, benefit)
 
   prove timeline.count(segment => segment.from <= day <= segment.to) == 1
 
   at = timeline.find_where(segment => segment.from <= day <= segment.to) else return
   segment = timeline[at]
-  calendar.dates_are_a_range(month, segment.from, segment.to)
+  months.dates_are_a_range(month, segment.from, segment.to)
   prove segment.daily.entitlements == plan.on(day).rules.entitlements(plan.calendar.on(day))
 }
 
 spec fn Segment.days_in(self, month: YearMonth) -> Int {
-  calendar.dates_in(month, @from, @to + 1).size
+  months.dates_in(month, @from, @to + 1).size
 }
 
 // Adds up the segments by calendar month, which is how the old module pays.
@@ -150,7 +150,7 @@ spec fn has_added(
 ) -> Bool {
   every month: YearMonth {
     every benefit: Benefit {
-      day_count = calendar.dates_in(month, segment.from, until).size
+      day_count = months.dates_in(month, segment.from, until).size
       (after.get((month, benefit)) else 0)
           == (before.get((month, benefit)) else 0) + day_count * segment.daily.paid_to(benefit)
         and after.has((month, benefit))
@@ -168,15 +168,15 @@ fn add_segment(edit payments: MonthlyPayments, segment: Segment) {
     invariant has_added(old payments, payments, segment, from)
     decreases segment.to + 1 - from
 
-    month = calendar.month_of(from)
+    month = months.month_of(from)
     until = min(month.last_day().day_number(), segment.to) + 1
-    proof calendar.month_is_a_range(month, from)
+    proof months.month_is_a_range(month, from)
     prove every other: YearMonth {
-      calendar.dates_in(other, segment.from, until).size
-        == calendar.dates_in(other, segment.from, from).size
+      months.dates_in(other, segment.from, until).size
+        == months.dates_in(other, segment.from, from).size
           + if other == month { until - from } else { 0 }
     } by {
-      calendar.days_of_one_month(other, month, segment.from, from, until)
+      months.days_of_one_month(other, month, segment.from, from, until)
     }
 
     add_days(edit payments, month, until - from, segment.daily)
@@ -214,7 +214,7 @@ fn add_days(edit payments: MonthlyPayments, month: YearMonth, day_count: Size, d
 pub spec fn is_month_of(shown: [Segment], whole: [Segment], month: YearMonth) -> Bool {
   has_the_days = every day: DayNumber {
     shown.count(part => part.from <= day <= part.to)
-      == if calendar.is_in(month, day) {
+      == if months.is_in(month, day) {
         whole.count(segment => segment.from <= day <= segment.to)
       } else {
         0
@@ -252,9 +252,9 @@ pub fn cut_to(timeline: [Segment], month: YearMonth) -> List<Segment> {
       total_paid(shown, benefit) == paid_in(timeline[..at], month, benefit)
     }
 
-    proof calendar.dates_are_a_range(month, segment.from, segment.to)
-    prove every day: DayNumber { calendar.is_in(month, day) == (first <= day <= last) } by {
-      calendar.month_is_a_range(month, day)
+    proof months.dates_are_a_range(month, segment.from, segment.to)
+    prove every day: DayNumber { months.is_in(month, day) == (first <= day <= last) } by {
+      months.month_is_a_range(month, day)
     }
 
     from = max(segment.from, first)
