@@ -6,6 +6,7 @@ import ./helpers {
 }
 import ./old_system { OldSystem }
 import ./timeline
+import ./totals
 
 fn stages_in_june(awards: Awards, benefit: Benefit) -> Stages {
   stages(schedule_of(awards, sample_rules()).days_in(month("2026-06")), benefit)
@@ -46,7 +47,7 @@ test "the model begins at Python's payments, and ends at the timeline's" (
   awards = drawn_awards(earliest, first, more)
   plan = schedule_of(awards, drawn.rules(), drawn_amendments(earliest, later))
   old_payments = old_system.monthly_payments(awards)
-  new_payments = timeline.monthly_payments(timeline.segments(plan))
+  new_payments = totals.monthly_payments(timeline.segments(plan))
   expect old_payments.size == new_payments.size
   for (in_month, benefit), old_amount in old_payments {
     model = stages(plan.days_in(in_month), benefit)
@@ -120,7 +121,7 @@ test "deducting once pays what the timeline does when there are no minimums" (
     without_minimums(drawn).rules(),
     drawn_amendments("2026-08-15", later_unprotected),
   )
-  for (in_month, benefit), amount in timeline.monthly_payments(timeline.segments(unprotected)) {
+  for (in_month, benefit), amount in totals.monthly_payments(timeline.segments(unprotected)) {
     model = stages(plan.days_in(in_month), benefit)
     expect model.after[Int(Change.deduct_once)] == amount
   }

@@ -6,10 +6,12 @@ import ./calendar { Calendar }
 import ./cases { Award, Benefit, Case, Name }
 import ./changes { Stages }
 import ./difference { Difference }
+import ./excerpt
 import ./months
 import ./old_system { MonthlyPayments, OldSystemError }
 import ./schedule { Schedule }
 import ./timeline { Segment }
+import ./totals
 
 pub data Row { month: YearMonth, benefit: Benefit, difference: Difference }
 pub data Outcome { name: Name, segments: List<Segment>, rows: List<Row> }
@@ -32,24 +34,24 @@ spec fn Outcome.compares(self, old_payments: MonthlyPayments) -> Bool {
   (every month: YearMonth {
     every benefit: Benefit {
       has_row(@rows, month, benefit)
-        == (old_payments.has((month, benefit)) or timeline.is_listed(@segments, month, benefit))
+        == (old_payments.has((month, benefit)) or totals.is_listed(@segments, month, benefit))
     }
   })
     and @rows.all_distinct(row => (row.month, row.benefit))
     and every row in @rows {
       row.difference.old_amount == old_payments.get((row.month, row.benefit))
-        and row.difference.new_amount == timeline.paid_in(@segments, row.month, row.benefit)
+        and row.difference.new_amount == totals.paid_in(@segments, row.month, row.benefit)
     }
 }
 
 // Each new payment is what the timeline pays in its month, and the timeline pays nothing else.
 pub spec fn Outcome.adds_up(self) -> Bool {
   (every row in @rows {
-    row.difference.new_amount == timeline.paid_in(@segments, row.month, row.benefit)
+    row.difference.new_amount == totals.paid_in(@segments, row.month, row.benefit)
   })
     and every month: YearMonth {
       every benefit: Benefit {
-        has_row(@rows, month, benefit) or not timeline.is_listed(@segments, month, benefit)
+        has_row(@rows, month, benefit) or not totals.is_listed(@segments, month, benefit)
       }
     }
 }
@@ -103,7 +105,7 @@ pub fn examine(one: Case, history: History, listed: [Approval]) -> Outcome {
   plan = Schedule.of(Calendar.of(one.awards), history)
   segments = timeline.segments(plan)
   old_payments = old_system.monthly_payments(one.awards)
-  rows = compare(old_payments, timeline.monthly_payments(segments), plan, listed)
+  rows = compare(old_payments, totals.monthly_payments(segments), plan, listed)
   proof no_award_is_missed(one.awards, plan, segments, old_payments)
   Outcome { name: one.name, segments, rows }
 }
@@ -119,7 +121,7 @@ proof fn no_award_is_missed(
   require timeline.is_timeline_of(segments, plan)
   require every month: YearMonth {
     every benefit: Benefit {
-      if timeline.is_listed(segments, month, benefit) { payments.has((month, benefit)) }
+      if totals.is_listed(segments, month, benefit) { payments.has((month, benefit)) }
     }
   }
 
@@ -129,12 +131,12 @@ proof fn no_award_is_missed(
     every month: YearMonth {
       every day: DayNumber {
         if plan.calendar.awards(benefit, day) and months.is_in(month, day) {
-          timeline.is_listed(segments, month, benefit)
+          totals.is_listed(segments, month, benefit)
         }
       }
     }
   } by {
-    timeline.lists_what_is_awarded(segments, plan, benefit, month, day)
+    totals.lists_what_is_awarded(segments, plan, benefit, month, day)
   }
 }
 
@@ -215,27 +217,27 @@ pub fn Outcome.has_payment_in(self, month: YearMonth) -> Bool {
 pub fn Outcome.in_month(self, month: YearMonth) -> Outcome {
   proved require @adds_up()
   claim result.name == @name
-  claim timeline.is_month_of(result.segments, @segments, month)
+  claim excerpt.is_month_of(result.segments, @segments, month)
 
   // A row holds its amounts and reasons, and its verdict comes from those alone.
   claim result.rows == @rows.filter(row => row.month == month)
 
   // The totals that are shown add up to the new payments, and no benefit is paid without one.
   claim every row in result.rows {
-    timeline.total_paid(result.segments, row.benefit) == row.difference.new_amount
+    excerpt.total_paid(result.segments, row.benefit) == row.difference.new_amount
   }
 
   claim every benefit: Benefit {
-    has_row(result.rows, month, benefit) or timeline.total_paid(result.segments, benefit) == 0
+    has_row(result.rows, month, benefit) or excerpt.total_paid(result.segments, benefit) == 0
   }
 
   prove every benefit: Benefit {
-    has_row(@rows, month, benefit) or timeline.paid_in(@segments, month, benefit) == 0
+    has_row(@rows, month, benefit) or totals.paid_in(@segments, month, benefit) == 0
   }
 
   Outcome {
     name: @name,
-    segments: timeline.cut_to(@segments, month),
+    segments: excerpt.cut_to(@segments, month),
     rows: @rows.filter(row => row.month == month),
   }
 }

@@ -91,7 +91,7 @@ test "with an empty list, a case that loses money in any month fails" (
 ) {
   awards = drawn_awards("2026-11-01", first, more)
   outcome = examine(Case { name: "Kari", awards }, history_of(drawn.rules()), [])
-  new_payments = timeline.monthly_payments(outcome.segments)
+  new_payments = totals.monthly_payments(outcome.segments)
   if old_system.monthly_payments(awards).any((key, amount) => new_payments[key] < amount) {
     expect not passes([outcome])
   }

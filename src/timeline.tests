@@ -1,20 +1,20 @@
 import time { Date }
 import ./amendments { Amendment }
 import ./calendar { Calendar }
-import ./cases { Awards }
+import ./cases { Awards, Benefit }
 import ./old_system { DailyRate }
 import ./offsets { Entitlement }
 import ./rules { Rules }
 import ./helpers {
-  DrawnAmendment, DrawnAward, DrawnRules, award, date, drawn_amendments, drawn_awards, month,
-  sample_rules, schedule_of,
+  DrawnAmendment, DrawnAward, DrawnRules, award, date, drawn_amendments, drawn_awards, sample_rules,
+  schedule_of,
 }
 
-fn timeline_of(awards: Awards, listed: [Amendment] = []) -> List<Segment> {
+pub fn timeline_of(awards: Awards, listed: [Amendment] = []) -> List<Segment> {
   segments(schedule_of(awards, sample_rules(), listed))
 }
 
-fn describe(segment: Segment) -> Text {
+pub fn describe(segment: Segment) -> Text {
   "{Date.from_day_number(segment.from)} {Date.from_day_number(segment.to)} {segment.daily.paid}"
 }
 
@@ -60,28 +60,6 @@ test "an amendment does, even if it changes nothing or falls in a gap" {
     "2026-01-20 2026-01-30 [1000]",
     "2026-01-31 2026-01-31 [1000]",
   ]
-}
-
-test "a segment is shared among the months that it crosses" {
-  timeline = timeline_of([
-    award(:unemployment, "2026-01-30", "2026-03-02"),
-    award(:sickness, "2026-02-28", "2026-03-01"),
-  ])
-
-  expect monthly_payments(timeline) == Map.of_pairs([
-    ((month("2026-01"), :unemployment), 2 * 620),
-    ((month("2026-02"), :unemployment), 27 * 620 + 100),
-    ((month("2026-02"), :sickness), 1000),
-    ((month("2026-03"), :unemployment), 100 + 620),
-    ((month("2026-03"), :sickness), 1000),
-  ])
-}
-
-test "the months are right over a new year, a leap day and the last possible day" {
-  timeline = timeline_of([award(:sickness, "2027-12-31", "2028-03-01")])
-  expect monthly_payments(timeline).values() == [1000, 31_000, 29_000, 1000]
-  expect monthly_payments(timeline_of([award(:sickness, "9999-11-30", "9999-12-31")])).values()
-    == [1000, 31_000]
 }
 
 data PlainDay { amended_on: Date?, entitlements: List<Entitlement>, kept: Set<Benefit> }
@@ -160,24 +138,4 @@ test "adding an amendment changes nothing that's paid before it" (
   days_before = max(listed[0].first_day() - with_it.calendar.first, 0)
   expect daily_payments(with_it).first_items(days_before)
     == daily_payments(without).first_items(days_before)
-}
-
-test "segments and gaps are cut at a month's edges, and no day is added" {
-  whole = timeline_of([
-    award(:sickness, "2027-12-31", "2028-02-10"),
-    award(:parental, "2028-04-30", "2028-05-01"),
-  ])
-
-  for (shown, expected) in [
-    ("2027-11", ""),
-    ("2027-12", "2027-12-31 2027-12-31 [1000]"),
-    ("2028-01", "2028-01-01 2028-01-31 [1000]"),
-    ("2028-02", "2028-02-01 2028-02-10 [1000], 2028-02-11 2028-02-29 []"),
-    ("2028-03", "2028-03-01 2028-03-31 []"),
-    ("2028-04", "2028-04-01 2028-04-29 [], 2028-04-30 2028-04-30 [800]"),
-    ("2028-05", "2028-05-01 2028-05-01 [800]"),
-    ("2028-12", ""),
-  ] {
-    expect cut_to(whole, month(shown)).map(describe).join(", ") == expected
-  }
 }
