@@ -8,7 +8,7 @@ import ./changes { Stages }
 import ./difference { Difference }
 import ./excerpt
 import ./months
-import ./old_system { MonthlyPayments, OldSystemError }
+import ./old_system { MonthlyPayments }
 import ./schedule { Schedule }
 import ./timeline { Segment }
 import ./totals
@@ -29,22 +29,8 @@ spec fn has_row(rows: [Row], month: YearMonth, benefit: Benefit) -> Bool {
   any row in rows { row.month == month and row.benefit == benefit }
 }
 
-// There's one row for each payment that Python or the timeline lists, at those two amounts.
-spec fn Outcome.compares(self, old_payments: MonthlyPayments) -> Bool {
-  (every month: YearMonth {
-    every benefit: Benefit {
-      has_row(@rows, month, benefit)
-        == (old_payments.has((month, benefit)) or totals.is_listed(@segments, month, benefit))
-    }
-  })
-    and @rows.all_distinct(row => (row.month, row.benefit))
-    and every row in @rows {
-      row.difference.old_amount == old_payments.get((row.month, row.benefit))
-        and row.difference.new_amount == totals.paid_in(@segments, row.month, row.benefit)
-    }
-}
-
-// Each new payment is what the timeline pays in its month, and the timeline pays nothing else.
+// Each new payment is what the timeline pays in its month, and the timeline pays nothing else. This
+// doesn't mention Python's answer, so it can be asked of an outcome after that answer is gone.
 pub spec fn Outcome.adds_up(self) -> Bool {
   (every row in @rows {
     row.difference.new_amount == totals.paid_in(@segments, row.month, row.benefit)
@@ -56,29 +42,23 @@ pub spec fn Outcome.adds_up(self) -> Bool {
     }
 }
 
-// There's a payment of each award's benefit in each month in which that award has a day.
-spec fn has_every_payment(payments: MonthlyPayments, awards: [Award]) -> Bool {
-  every award in awards {
-    every month: YearMonth {
-      every day: DayNumber {
-        if award.has_day(day) and months.is_in(month, day) { payments.has((month, award.benefit)) }
-      }
+// There's one row for each payment that Python lists, at that amount, and no other row.
+spec fn has_old_payments(rows: [Row], old_payments: MonthlyPayments) -> Bool {
+  (every month: YearMonth {
+    every benefit: Benefit {
+      has_row(rows, month, benefit) == old_payments.has((month, benefit))
     }
-  }
-}
-
-// Python was asked about the case's awards, and left none of their payments out.
-pub spec fn was_answered_in_full(one: Case) -> Bool {
-  any old_system.monthly_payments(_) returned old_payments {
-    old_system.gave_payments(one.awards, old_payments)
-      and has_every_payment(old_payments, one.awards)
-  }
+  })
+    and rows.all_distinct(row => (row.month, row.benefit))
+    and every row in rows {
+      row.difference.old_amount == old_payments.get((row.month, row.benefit))
+    }
 }
 
 pub fn examine(one: Case, history: History, listed: [Approval]) -> Outcome {
   claim if succeeds { result.name == one.name }
   claim if succeeds { result.adds_up() }
-  claim if succeeds { was_answered_in_full(one) }
+  claim if succeeds { old_system.answered_in_full(one.awards) }
 
   // The timeline and the rows come from one calendar, which has this case's awards at the old
   // rates, and from one schedule of the rules on its days.
@@ -98,20 +78,21 @@ pub fn examine(one: Case, history: History, listed: [Approval]) -> Outcome {
 
   claim if succeeds {
     any old_system.monthly_payments(_) returned old_payments {
-      old_system.gave_payments(one.awards, old_payments) and result.compares(old_payments)
+      old_system.gave_payments(one.awards, old_payments)
+        and has_old_payments(result.rows, old_payments)
     }
   }
 
   plan = Schedule.of(Calendar.of(one.awards), history)
   segments = timeline.segments(plan)
   old_payments = old_system.monthly_payments(one.awards)
+  proof no_payment_is_missed(one.awards, plan, segments, old_payments)
   rows = compare(old_payments, totals.monthly_payments(segments), plan, listed)
-  proof no_award_is_missed(one.awards, plan, segments, old_payments)
   Outcome { name: one.name, segments, rows }
 }
 
-// The timeline lists all that's awarded, so payments that cover the timeline cover the awards.
-proof fn no_award_is_missed(
+// The timeline lists just what's awarded, so payments cover it exactly if they cover the awards.
+proof fn no_payment_is_missed(
   awards: [Award],
   plan: Schedule,
   segments: [Segment],
@@ -119,13 +100,11 @@ proof fn no_award_is_missed(
 ) {
   require plan.calendar.spans(awards), plan.calendar.has_benefits_of(awards)
   require timeline.is_timeline_of(segments, plan)
-  require every month: YearMonth {
+  claim old_system.has_every_payment(payments, awards) == every month: YearMonth {
     every benefit: Benefit {
       if totals.is_listed(segments, month, benefit) { payments.has((month, benefit)) }
     }
   }
-
-  claim has_every_payment(payments, awards)
 
   prove every benefit: Benefit {
     every month: YearMonth {
@@ -138,47 +117,37 @@ proof fn no_award_is_missed(
   } by {
     totals.lists_what_is_awarded(segments, plan, benefit, month, day)
   }
+
+  prove every benefit: Benefit {
+    every month: YearMonth {
+      if totals.is_listed(segments, month, benefit) {
+        any day: DayNumber {
+          plan.calendar.awards(benefit, day) and months.is_in(month, day)
+        }
+      }
+    }
+  } by {
+    totals.lists_only_what_is_awarded(segments, plan, benefit, month)
+  }
 }
 
-// Fails at the first payment that the old module left out. For one that only the old module lists,
-// the new amount is 0.
+// For a payment that only the old module lists, the new amount is 0.
 fn compare(
   old_payments: MonthlyPayments,
   new_payments: MonthlyPayments,
   plan: Schedule,
   listed: [Approval],
 ) -> List<Row> {
-  claim succeeds == every key, _ in new_payments { old_payments.has(key) }
-
-  // No payment on either side is skipped or made up, and each is compared at its real amount.
-  claim if succeeds {
-    every key, _ in old_payments {
-      any row in result { (row.month, row.benefit) == key }
-    }
+  // No payment on either side is skipped, made up or repeated, and each has its real amount.
+  proved require every key, _ in new_payments { old_payments.has(key) }
+  claim has_old_payments(result, old_payments)
+  claim every row in result {
+    row.difference.new_amount == (new_payments.get((row.month, row.benefit)) else 0)
   }
 
-  claim if succeeds {
-    every key, _ in new_payments {
-      any row in result { (row.month, row.benefit) == key }
-    }
-  }
+  claim every row in result { row.is_judged(plan, listed) }
 
-  claim if succeeds {
-    every row in result {
-      row.difference.old_amount == old_payments.get((row.month, row.benefit))
-        and row.difference.new_amount == (new_payments.get((row.month, row.benefit)) else 0)
-    }
-  }
-
-  // Nor is any repeated.
-  claim if succeeds { result.all_distinct(row => (row.month, row.benefit)) }
-  claim if succeeds {
-    every row in result { row.is_judged(plan, listed) }
-  }
-
-  keys = old_payments.keys() + new_payments.keys().filter(key => not old_payments.has(key))
-  prove keys.all_distinct(key => key)
-  in_order = keys.sorted_by(((month, benefit)) => (month, Int(benefit)))
+  in_order = old_payments.keys().sorted_by(((month, benefit)) => (month, Int(benefit)))
   prove in_order.all_distinct(key => key)
   var rows = List<Row>()
   for at, (month, benefit) in in_order {
@@ -191,8 +160,7 @@ fn compare(
 
     invariant every row in rows { row.is_judged(plan, listed) }
 
-    old_amount = old_payments.get((month, benefit))
-      else fail OldSystemError { message: "it listed no payment for {month} {benefit.name}" }
+    old_amount = old_payments[(month, benefit)]
     new_amount = new_payments.get((month, benefit)) else 0
     model = changes.stages(plan.days_in(month), benefit)
     rows.push(Row {

@@ -69,7 +69,7 @@ fn run(options: Options) -> Bool {
   // There's no report unless the old module listed every payment that's awarded, in every case.
   claim before report.text(_, _, _) {
     any read<CaseFile>(file) returned found {
-      file == options.cases and every one in found.cases { comparison.was_answered_in_full(one) }
+      file == options.cases and every one in found.cases { old_system.answered_in_full(one.awards) }
     }
   }
 
@@ -111,7 +111,7 @@ fn run(options: Options) -> Bool {
   var outcomes = List<Outcome>()
   for at, one in case_file.cases {
     invariant every done in case_file.cases[..at] { comparison.examine(done) returned _ }
-    invariant every done in case_file.cases[..at] { comparison.was_answered_in_full(done) }
+    invariant every done in case_file.cases[..at] { old_system.answered_in_full(done.awards) }
     invariant outcomes.size == at
     invariant every done in outcomes { done.adds_up() }
     invariant every done in 0..at { outcomes[done].name == case_file.cases[done].name }

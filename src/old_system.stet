@@ -1,9 +1,10 @@
-// Calls the older Python module, legacy/monthly_benefits.py, and checks the shape of its answers.
+// Calls the older Python module, legacy/monthly_benefits.py, and checks its answers.
 // old_system.py answers the port.
 import glue
 import tasks
-import time { YearMonth }
+import time { DayNumber, YearMonth }
 import ./cases { Award, Benefit, Kroner }
+import ./months
 
 // Far above any real rate. An answer outside this range is refused.
 pub type DailyRate = Int where 0 <= it <= 1_000_000
@@ -68,8 +69,30 @@ spec fn lists_just(by_month: MonthlyPayments, payments: [OldPayment]) -> Bool {
     }
 }
 
+// There's a payment of the award's benefit in each month in which the award has a day.
+spec fn pays_each_month(payments: MonthlyPayments, award: Award) -> Bool {
+  every month: YearMonth {
+    every day: DayNumber {
+      if award.has_day(day) and months.is_in(month, day) { payments.has((month, award.benefit)) }
+    }
+  }
+}
+
+pub spec fn has_every_payment(payments: MonthlyPayments, awards: [Award]) -> Bool {
+  every award in awards { pays_each_month(payments, award) }
+}
+
+// Python was asked about these awards, and left none of their payments out.
+pub spec fn answered_in_full(awards: [Award]) -> Bool {
+  any monthly_payments(_) returned payments {
+    gave_payments(awards, payments) and has_every_payment(payments, awards)
+  }
+}
+
 pub fn monthly_payments(awards: [Award]) -> MonthlyPayments {
   claim if succeeds { gave_payments(awards, result) }
+  claim if succeeds { has_every_payment(result, awards) }
+  claim if first_missing returned none { succeeds }
 
   payments = match contained(() => OldSystem.monthly_payments(awards)) {
     :ok(answer) => answer
@@ -82,5 +105,41 @@ pub fn monthly_payments(awards: [Award]) -> MonthlyPayments {
     fail OldSystemError { message: "it paid a benefit twice in one month" }
   }
 
+  if first_missing(by_month, awards) is some((month, benefit)) {
+    fail OldSystemError { message: "it listed no payment for {month} {benefit.name}" }
+  }
+
   by_month
+}
+
+// Of the payments that are awarded and aren't listed, returns the one that would be compared first.
+fn first_missing(payments: MonthlyPayments, awards: [Award]) -> (YearMonth, Benefit)? {
+  claim (result is none) == has_every_payment(payments, awards)
+
+  awards
+    .filter_map(award => (try first_unlisted_month(payments, award), award.benefit))
+    .min_by(((month, benefit)) => (month, Int(benefit)))
+}
+
+fn first_unlisted_month(payments: MonthlyPayments, award: Award) -> YearMonth? {
+  claim (result is none) == pays_each_month(payments, award)
+
+  var from: Int = award.from.day_number()
+  while from <= award.to.day_number() {
+    invariant award.from.day_number() <= from
+    invariant every done: YearMonth {
+      every day: DayNumber {
+        if award.has_day(day) and day < from and months.is_in(done, day) {
+          payments.has((done, award.benefit))
+        }
+      }
+    }
+
+    month = months.month_of(from)
+    prove award.has_day(from) and months.is_in(month, from)
+    if not payments.has((month, award.benefit)) { return month }
+    from = month.last_day().day_number() + 1
+  }
+
+  none
 }

@@ -38,6 +38,23 @@ test "two payments for one month are refused" {
   expect monthly_payments([]) fails OldSystemError { .. }
 }
 
+test "a payment is needed for an award's first day and its last, but not for a gap" {
+  awards = [
+    award(:sickness, "9999-08-31", "9999-09-01"),
+    award(:sickness, "9999-11-30", "9999-12-31"),
+  ]
+  needed: List<Text> = ["9999-08", "9999-09", "9999-11", "9999-12"]
+  whole = needed.map(one => OldPayment { month: month(one), benefit: :sickness, amount: 0 })
+  OldSystem.monthly_payments.answer_next(:ok(whole))
+  expect monthly_payments(awards).size == 4
+
+  for left_out in whole {
+    OldSystem.monthly_payments.answer_next(:ok(whole.filter(one => one != left_out)))
+    message = "it listed no payment for {left_out.month} sickness"
+    expect monthly_payments(awards) fails OldSystemError { message }
+  }
+}
+
 test "a broken answer isn't taken for a case with no payments" {
   OldSystem.monthly_payments.answer_next(each(:malformed, :timed_out, :canceled))
   expect monthly_payments([]) fails OldSystemError { .. }
@@ -73,12 +90,13 @@ SlowPython is OldSystem {
   }
 
   fn monthly_payments(self, _awards: [Award]) -> OldSystem.monthly_payments {
-    if tasks.sleep(1000h) == :woke { :ok([]) } else { :timed_out }
+    payment = OldPayment { month: month("2026-03"), benefit: :sickness, amount: 1 }
+    if tasks.sleep(1000h) == :woke { :ok([payment]) } else { :timed_out }
   }
 }
 
 test "Python has no time limit" with OldSystem = SlowPython {} {
   one = award(:sickness, "2026-03-01", "2026-03-01")
   expect daily_rates(one) == [1]
-  expect monthly_payments([one]).is_empty()
+  expect monthly_payments([one]).values() == [1]
 }

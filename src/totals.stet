@@ -1,5 +1,5 @@
 // Adds up a timeline by calendar month, which is how the old module pays.
-import time { YearMonth }
+import time { DayNumber, YearMonth }
 import ./cases { Benefit }
 import ./months
 import ./offsets { Settlement }
@@ -37,6 +37,28 @@ pub proof fn lists_what_is_awarded(
   segment = timeline[at]
   months.dates_are_a_range(month, segment.from, segment.to)
   prove segment.daily.entitlements == plan.on(day).rules.entitlements(plan.calendar.on(day))
+}
+
+// It isn't listed in any other month.
+pub proof fn lists_only_what_is_awarded(
+  timeline: [Segment],
+  plan: Schedule,
+  benefit: Benefit,
+  month: YearMonth,
+) {
+  require is_timeline_of(timeline, plan), is_listed(timeline, month, benefit)
+  claim any day: DayNumber {
+    plan.calendar.awards(benefit, day) and months.is_in(month, day)
+  }
+
+  at = timeline.find_where(one => day_count_in(month, one) > 0 and one.daily.lists(benefit))
+    else return
+  segment = timeline[at]
+  months.dates_are_a_range(month, segment.from, segment.to)
+  first = max(month.first_day().day_number(), segment.from)
+  months.month_is_a_range(month, first)
+  prove segment.daily.entitlements == plan.on(first).rules.entitlements(plan.calendar.on(first))
+  prove plan.calendar.awards(benefit, first)
 }
 
 spec fn day_count_in(month: YearMonth, segment: Segment) -> Int {
