@@ -24,12 +24,16 @@ pub port OldSystem {
 
 pub data OldSystemError { message: Text }
 
-const no_answer = "it gave no usable answer"
+// The failure for a call that didn't answer, with Python's exception if it raised one. Each
+// operation's reply has a type of its own, so its caller has to take that apart.
+fn unanswered(raised: glue.LibraryError? = none) -> OldSystemError {
+  OldSystemError { message: raised?.message else "it gave no usable answer" }
+}
 
 // A call panics if Python's process dies, or if its answer has the wrong type. This turns that into
 // a failure. The runtime has logged the reason by then.
 fn contained<R: Copy + Owned>(call: concurrent fn() -> R) -> R {
-  tasks.isolated(call) catch _ { fail OldSystemError { message: no_answer } }
+  tasks.isolated(call) catch _ { fail unanswered() }
 }
 
 // Python was asked about this award, and this was its answer.
@@ -42,12 +46,9 @@ pub fn daily_rates(award: Award) -> List<DailyRate> {
   claim if succeeds { result.size == award.day_count() }
   claim if succeeds { gave_rates(award, result) }
 
-  rates = match contained(() => OldSystem.daily_rates(award)) {
-    :ok(answer) => answer
-    :failed(error) => fail OldSystemError { message: error.message }
-    :timed_out | :canceled | :malformed => fail OldSystemError { message: no_answer }
-  }
-
+  reply = contained(() => OldSystem.daily_rates(award))
+  if reply is :failed(raised) { fail unanswered(raised) }
+  :ok(rates) = take reply else fail unanswered()
   if rates.size != award.day_count() {
     fail OldSystemError { message: "it didn't give one rate for each day" }
   }
@@ -94,12 +95,9 @@ pub fn monthly_payments(awards: [Award]) -> MonthlyPayments {
   claim if succeeds { has_every_payment(result, awards) }
   claim if first_missing returned none { succeeds }
 
-  payments = match contained(() => OldSystem.monthly_payments(awards)) {
-    :ok(answer) => answer
-    :failed(error) => fail OldSystemError { message: error.message }
-    :timed_out | :canceled | :malformed => fail OldSystemError { message: no_answer }
-  }
-
+  reply = contained(() => OldSystem.monthly_payments(awards))
+  if reply is :failed(raised) { fail unanswered(raised) }
+  :ok(payments) = take reply else fail unanswered()
   by_month = Map.of(payments, payment => ((payment.month, payment.benefit), payment.amount))
   if by_month.size != payments.size {
     fail OldSystemError { message: "it paid a benefit twice in one month" }
