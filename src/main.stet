@@ -8,8 +8,8 @@ import json { Json }
 import system
 import time { YearMonth }
 import ./amendments { History, RulesFile }
-import ./approvals { ApprovalFile }
-import ./cases { CaseFile }
+import ./approvals { Approval, ApprovalFile }
+import ./cases { Case, CaseFile }
 import ./comparison { Outcome }
 import ./old_system { OldSystem }
 import ./report
@@ -30,15 +30,19 @@ Options is cli.Cli {
   month as "--month YYYY-MM"
 }
 
-data Failure { exit_code: u8, message: Text }
-
 const comparison_failed: u8 = 1
 const bad_input: u8 = 2
 const could_not_finish: u8 = 3
 
+data Failure { exit_code: u8, message: Text }
+  where exit_code == bad_input or exit_code == could_not_finish
+
 // A call of Python panics if Python dies, so each one has to be made where that can be caught.
 claim before OldSystem.daily_rates(_) inside old_system.contained { true }
 claim before OldSystem.monthly_payments(_) inside old_system.contained { true }
+
+// No case is examined but by `examine_all`, so its claims cover them all.
+claim before comparison.examine(_) inside examine_all { true }
 
 fn read<T: Json + Owned>(file: cli.File) -> T {
   source = io.read(file.path()) catch e {
@@ -50,73 +54,61 @@ fn read<T: Json + Owned>(file: cli.File) -> T {
   }
 }
 
-// Returns whether the comparison passed. Nothing is printed unless every case could be worked out.
-fn run(options: Options) -> Bool {
-  // Each case in the file is examined, with the rules and the approvals in the other two files.
-  claim before comparison.examine(_, history, listed) {
-    (any read<RulesFile>(file) returned found { file == options.rules and history.is_from(found) })
-      and any read<ApprovalFile>(file) returned found {
-        file == options.approved and found.approved == listed
-      }
+fn read_cases(file: cli.File) -> List<Case> {
+  claim if succeeds {
+    any read<CaseFile>(from) returned found { from == file and found.cases == result }
+  }
+
+  claim if succeeds { result.all_distinct(one => one.name) }
+
+  found = read<CaseFile>(file)
+  if found.repeated_name() is some(name) {
+    fail Failure { exit_code: bad_input, message: "{file}: two cases have the name \"{name}\"" }
+  }
+
+  found.cases
+}
+
+fn read_history(file: cli.File) -> History {
+  claim if succeeds {
+    any read<RulesFile>(from) returned found { from == file and result.is_from(found) }
+  }
+
+  found = read<RulesFile>(file)
+  History.of(found) catch e {
+    fail Failure { exit_code: bad_input, message: "{file}: two amendments are from {e.day}" }
+  }
+}
+
+// Stops at the first case that the old module fails on.
+fn examine_all(cases: [Case], history: History, approved: [Approval]) -> List<Outcome> {
+  // Each case is examined, with these rules and approvals, and none has a payment left out.
+  claim before comparison.examine(_, rules, listed) { rules == history and listed == approved }
+  claim if succeeds {
+    every one in cases {
+      comparison.examine(one) returned _ and old_system.answered_in_full(one.awards)
+    }
+  }
+
+  // No outcome is lost or made up.
+  claim if succeeds {
+    (every comparison.examine(_, _, _) returned outcome { result.has(outcome) })
+      and every outcome in result { comparison.examine returned outcome and outcome.adds_up() }
   }
 
   claim if succeeds {
-    any read<CaseFile>(file) returned found {
-      file == options.cases and every one in found.cases { comparison.examine(one) returned _ }
-    }
+    result.map(outcome => outcome.name) == cases.map(one => one.name)
   }
 
-  // There's no report unless the old module listed every payment that's awarded, in every case.
-  claim before report.text(_, _, _) {
-    any read<CaseFile>(file) returned found {
-      file == options.cases and every one in found.cases { old_system.answered_in_full(one.awards) }
-    }
-  }
-
-  // The report is given every outcome.
-  claim before report.text(reported, _, _) {
-    every comparison.examine(_, _, _) returned outcome { reported.has(outcome) }
-  }
-
-  // It's given the month that was asked for, in which some case has a payment.
-  claim before report.text(reported, _, only) {
-    only == options.month
-      and if only is some(month) {
-        any outcome in reported { outcome.has_payment_in(month) }
-      }
-  }
-
-  // It passes just if none of them has a payment that fails, whichever month is shown.
-  claim if succeeds {
-    result == every comparison.examine(_, _, _) returned outcome { outcome.has_passed() }
-  }
-
-  case_file = read<CaseFile>(options.cases)
-  if case_file.repeated_name() is some(name) {
-    fail Failure {
-      exit_code: bad_input,
-      message: "{options.cases}: two cases have the name \"{name}\"",
-    }
-  }
-
-  rules_file = read<RulesFile>(options.rules)
-  history = History.of(rules_file) catch repeated {
-    fail Failure {
-      exit_code: bad_input,
-      message: "{options.rules}: two amendments are from {repeated.day}",
-    }
-  }
-
-  approval_file = read<ApprovalFile>(options.approved)
   var outcomes = List<Outcome>()
-  for at, one in case_file.cases {
-    invariant every done in case_file.cases[..at] { comparison.examine(done) returned _ }
-    invariant every done in case_file.cases[..at] { old_system.answered_in_full(done.awards) }
+  for at, one in cases {
+    invariant every done in cases[..at] { comparison.examine(done) returned _ }
+    invariant every done in cases[..at] { old_system.answered_in_full(done.awards) }
     invariant outcomes.size == at
     invariant every done in outcomes { done.adds_up() }
-    invariant every done in 0..at { outcomes[done].name == case_file.cases[done].name }
+    invariant every done in 0..at { outcomes[done].name == cases[done].name }
 
-    outcome = comparison.examine(one, history, approval_file.approved) catch e {
+    outcome = comparison.examine(one, history, approved) catch e {
       fail Failure {
         exit_code: could_not_finish,
         message: "{one.name}: the old module failed: {e.message}",
@@ -126,14 +118,55 @@ fn run(options: Options) -> Bool {
     outcomes.push(outcome)
   }
 
-  if options.month is some(month) and not outcomes.any(outcome => outcome.has_payment_in(month)) {
+  outcomes
+}
+
+fn check_month(month: YearMonth, outcomes: [Outcome]) {
+  claim succeeds == any outcome in outcomes { outcome.has_payment_in(month) }
+
+  if not outcomes.any(outcome => outcome.has_payment_in(month)) {
     fail Failure { exit_code: bad_input, message: "--month: no case has a payment in {month}" }
   }
+}
 
-  io.write_stdout(report.text(outcomes, history, options.month)) catch e {
+fn print(output: Str) {
+  io.write_stdout(output) catch e {
     fail Failure { exit_code: could_not_finish, message: "the output is incomplete: {e}" }
   }
+}
 
+// Returns whether the comparison passed. Nothing is printed unless every case could be worked out.
+fn run(options: Options) -> Bool {
+  // The cases are examined once, with what's in the three files.
+  claim examine_all.calls.size <= 1
+  claim before examine_all(cases, history, approved) {
+    read_cases(options.cases) returned cases
+      and read_history(options.rules) returned history
+      and any read<ApprovalFile>(file) returned found {
+        file == options.approved and found.approved == approved
+      }
+  }
+
+  // The report is of those outcomes, and of the month that was asked for if it has a payment.
+  claim before report.text(outcomes, _, only) {
+    examine_all returned outcomes
+      and only == options.month
+      and if only is some(month) { check_month(month, outcomes) returned _ }
+  }
+
+  // It passes just if none of them has a payment that fails, whichever month is shown.
+  claim if succeeds {
+    any examine_all(_) returned outcomes {
+      result == every outcome in outcomes { outcome.has_passed() }
+    }
+  }
+
+  cases = read_cases(options.cases)
+  history = read_history(options.rules)
+  approved = read<ApprovalFile>(options.approved).approved
+  outcomes = examine_all(cases, history, approved)
+  if options.month is some(month) { check_month(month, outcomes) }
+  print(report.text(outcomes, history, options.month))
   comparison.passes(outcomes)
 }
 
