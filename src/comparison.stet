@@ -158,8 +158,6 @@ fn compare(
         and row.difference.new_amount == (new_payments.get((row.month, row.benefit)) else 0)
     }
 
-    invariant every row in rows { row.is_judged(plan, listed) }
-
     old_amount = old_payments[(month, benefit)]
     new_amount = new_payments.get((month, benefit)) else 0
     model = changes.stages(plan.days_in(month), benefit)

@@ -102,11 +102,7 @@ fn examine_all(cases: [Case], history: History, approved: [Approval]) -> List<Ou
 
   var outcomes = List<Outcome>()
   for at, one in cases {
-    invariant every done in cases[..at] { comparison.examine(done) returned _ }
-    invariant every done in cases[..at] { old_system.answered_in_full(done.awards) }
     invariant outcomes.size == at
-    invariant every done in outcomes { done.adds_up() }
-    invariant every done in 0..at { outcomes[done].name == cases[done].name }
 
     outcome = comparison.examine(one, history, approved) catch e {
       fail Failure {

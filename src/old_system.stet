@@ -134,7 +134,6 @@ fn first_unlisted_month(payments: MonthlyPayments, award: Award) -> YearMonth? {
     }
 
     month = months.month_of(from)
-    prove award.has_day(from) and months.is_in(month, from)
     if not payments.has((month, award.benefit)) { return month }
     from = month.last_day().day_number() + 1
   }

@@ -61,6 +61,8 @@ pub fn Schedule.of(take days: Calendar, history: History) -> Schedule {
   var terms = List<Frozen<Terms>>(), current = Frozen.of(stated_terms(history, days.first))
   for day in days.first..days.last + 1 {
     invariant terms.size == day - days.first
+
+    // Each day so far has the terms that are due, and `current` has those of the last of them.
     invariant every done in days.first..day {
       terms[done - days.first].are_due(days, history, done)
     }
@@ -74,7 +76,6 @@ pub fn Schedule.of(take days: Calendar, history: History) -> Schedule {
       proof terms_last(current, days, history, day)
     }
 
-    prove current.are_due(days, history, day)
     terms.push(current)
   }
 

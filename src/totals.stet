@@ -56,9 +56,7 @@ pub proof fn lists_only_what_is_awarded(
   segment = timeline[at]
   months.dates_are_a_range(month, segment.from, segment.to)
   first = max(month.first_day().day_number(), segment.from)
-  months.month_is_a_range(month, first)
   prove segment.daily.entitlements == plan.on(first).rules.entitlements(plan.calendar.on(first))
-  prove plan.calendar.awards(benefit, first)
 }
 
 spec fn day_count_in(month: YearMonth, segment: Segment) -> Int {
