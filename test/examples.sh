@@ -9,6 +9,10 @@ compare() {
   "$PROGRAM" "$cases" --rules "$examples/rules.json" --approved "$examples/approved.json" "$@"
 }
 
+first=$examples/first
+"$PROGRAM" "$first/cases.json" --rules "$first/rules.json" --approved "$first/approved.json" > out
+diff "$first/report.out" out
+
 compare cases > out
 diff "$examples/cases.out" out
 
